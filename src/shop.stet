@@ -31,6 +31,10 @@ pub data Label {
 // Takes `discount` off a basket that spends at least `minimum` outside of any other offer.
 pub data Coupon { minimum: Cents, discount: Cents } where discount < minimum
 
+pub fn Coupon.discount_at(self, spend: Int) -> Cents {
+  if spend >= @minimum { @discount } else { 0 }
+}
+
 // Everything that the shop shows between one change and the next.
 pub data Prices { labels: List<Label>, coupon: Coupon }
 

@@ -1,0 +1,40 @@
+// Small shops for generated tests, and a slow, plain statement of the rules to compare the game
+// with. It's written from SPEC.md and NOTES.md, and calls none of the game's functions.
+import ./register { Item }
+import ./shop { Coupon, Label, Product }
+
+type Small = Int where 1 <= it <= 6
+
+pub data SmallPack { is_rice: Bool, size: Small, price: Small, is_three_for_two: Bool }
+
+pub fn SmallPack.label(self, position: Int) -> Label {
+  Label {
+    letter: Char(u8('a' + position)),
+    product: if @is_rice { Product.rice } else { Product.eggs },
+    size: @size,
+    price: @price,
+    is_three_for_two: @is_three_for_two,
+  }
+}
+
+type SmallSum = Int where 0 <= it <= 10
+
+pub data SmallCoupon { discount: SmallSum, margin: SmallSum }
+
+pub fn SmallCoupon.coupon(self) -> Coupon {
+  Coupon { minimum: @discount + @margin + 1, discount: @discount }
+}
+
+// Returns the lowest total for a basket, by giving its packs to offers one at a time.
+pub fn lowest_total(basket: [Item], coupon: Coupon) -> Int {
+  var packs = List<Label>()
+  for item in basket { packs.grow_by(item.count, item.label) }
+  lowest_from(packs, coupon, 0)
+}
+
+fn lowest_from(packs: [Label], coupon: Coupon, spent: Int) -> Int {
+  pack = packs.first() else return if spent >= coupon.minimum { -coupon.discount } else { 0 }
+  singly = pack.price + lowest_from(packs[1..], coupon, spent + pack.price)
+  if not pack.is_three_for_two or packs.get(2) != pack { return singly }
+  min(singly, 2 * pack.price + lowest_from(packs[3..], coupon, spent))
+}
