@@ -1,7 +1,7 @@
 // Small shops for generated tests, and a slow, plain statement of the rules to compare the game
 // with. It's written from SPEC.md and NOTES.md, and calls none of the game's functions.
-import ./register { Item }
-import ./shop { Coupon, Label, Product }
+import ./basket { Item }
+import ./shop { Coupon, Label, Need, Prices, Product }
 
 type Small = Int where 1 <= it <= 6
 
@@ -26,9 +26,9 @@ pub fn SmallCoupon.coupon(self) -> Coupon {
 }
 
 // Returns the lowest total for a basket, by giving its packs to offers one at a time.
-pub fn lowest_total(basket: [Item], coupon: Coupon) -> Int {
+pub fn lowest_total(items: [Item], coupon: Coupon) -> Int {
   var packs = List<Label>()
-  for item in basket { packs.grow_by(item.count, item.label) }
+  for item in items { packs.grow_by(item.count, item.label) }
   lowest_from(packs, coupon, 0)
 }
 
@@ -37,4 +37,27 @@ fn lowest_from(packs: [Label], coupon: Coupon, spent: Int) -> Int {
   singly = pack.price + lowest_from(packs[1..], coupon, spent + pack.price)
   if not pack.is_three_for_two or packs.get(2) != pack { return singly }
   min(singly, 2 * pack.price + lowest_from(packs[3..], coupon, spent))
+}
+
+pub fn fills(list: [Need], items: [Item]) -> Bool {
+  list.all(need => {
+    var left = Int(need.amount)
+    for item in items {
+      if item.label.product == need.product { left -= item.count * item.label.size }
+    }
+
+    left <= 0
+  })
+}
+
+// Returns every basket that has no more than `most` of each pack.
+pub fn all_baskets(prices: Prices, most: Int) -> List<List<Item>> {
+  var baskets: List<List<Item>> = [[]]
+  for label in prices.labels {
+    baskets = baskets.flat_map(items => {
+      List.filled_by(most + 1, count => items + [Item { label, count }])
+    })
+  }
+
+  baskets
 }

@@ -3,15 +3,8 @@
 // Each pack goes toward one offer at most: it's either one of the three in a three-for-two, or it's
 // paid for singly and counts toward the coupon's minimum spend. The register tries every way to
 // divide the packs between the two, and charges for the cheapest.
+import ./basket { Count, Item, max_count }
 import ./shop { Coupon, Label }
-
-// The most of one pack that a basket can hold.
-pub const max_count = 99
-
-pub type Count = Int where 0 <= it <= max_count
-
-// A basket is a list of these.
-pub data Item { label: Label, count: Count }
 
 // An item as it's charged. Each of the `trios` is three packs for the price of two.
 pub data Line { label: Label, trios: Count, singles: Count }
@@ -35,8 +28,8 @@ pub fn Receipt.discount(self) -> Int { @coupon.discount_at(@coupon_spend()) }
 pub fn Receipt.total(self) -> Int { @lines.sum(line => line.charge()) - @discount() }
 
 // Returns a receipt with a line for each item, in the same order.
-pub fn ring_up(basket: [Item], coupon: Coupon) -> Receipt {
-  Receipt { lines: best_split(basket, coupon, 0).lines, coupon }
+pub fn ring_up(items: [Item], coupon: Coupon) -> Receipt {
+  Receipt { lines: best_split(items, coupon, 0).lines, coupon }
 }
 
 // `total` is what the lines come to, after the coupon.

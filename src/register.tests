@@ -41,10 +41,10 @@ test "different packs can go toward different offers" {
 type SmallCount = Int where 0 <= it <= 8
 
 test "it agrees with the model" (packs: [(SmallPack, SmallCount); 4], terms: SmallCoupon) {
-  var basket = List<Item>()
-  for at, (pack, count) in packs { basket.push(Item { label: pack.label(at), count }) }
+  var items = List<Item>()
+  for at, (pack, count) in packs { items.push(Item { label: pack.label(at), count }) }
 
-  receipt = ring_up(basket, terms.coupon())
-  expect receipt.total() == model.lowest_total(basket, terms.coupon())
-  expect receipt.lines.map(line => Item { label: line.label, count: line.count() }) == basket
+  receipt = ring_up(items, terms.coupon())
+  expect receipt.total() == model.lowest_total(items, terms.coupon())
+  expect receipt.lines.map(line => Item { label: line.label, count: line.count() }) == items
 }
