@@ -15,6 +15,11 @@ pub fn cheapest_basket(list: [Need], prices: Prices) -> List<Item>? {
   best.lines.map(line => Item { label: line.label, count: line.count() })
 }
 
+// Returns what the list would cost at best if there were no coupon.
+pub fn cheapest_plain_total(list: [Need], labels: [Label]) -> Int? {
+  search(labels, list, 0, none)?.charge
+}
+
 // `charge` is what the lines come to, before the coupon.
 type Plan { lines: List<Line>, charge: Int }
 
