@@ -1,0 +1,119 @@
+// One shopping list, from its first labels to the register. There are no ports here, so the caller
+// says how much time has passed.
+import random { Rng }
+import ./basket { Item }
+import ./cheapest { cheapest_basket }
+import ./dealer
+import ./register { Receipt, ring_up }
+import ./score { Points }
+import ./shop { Need, Prices }
+import ./shorthand { Mistake, Reading }
+
+// A list's time runs out after this many sets of labels.
+pub const boards_per_round = 6
+
+// One set of labels. `before` is the set that it replaced, so that the changes can be pointed out.
+pub data Board { number: Size, prices: Prices, before: Prices }
+
+// A basket that's being typed, and the board that was shown at its first character.
+pub data Draft { text: Text, board: Board }
+
+pub type Round {
+  pub readonly list: List<Need>,
+  pub readonly change_interval: Duration,
+  pub readonly elapsed: Duration = 0s,
+  pub readonly live: Board,
+  pub readonly draft: Draft? = none,
+  rng: Rng,
+}
+
+// `paid` is none if time ran out with no basket that filled the list.
+pub data Outcome {
+  list: List<Need>,
+  paid: Receipt?,
+  cheapest: Receipt,
+  points: Points,
+  beat_the_change: Bool,
+}
+
+// Why the register won't take a basket.
+pub type Refusal = mistyped(Mistake) | still_needs(List<Need>)
+
+pub fn Round.new(take list: List<Need>, change_interval: Duration, take rng: Rng) -> Round {
+  prices = dealer.new_prices(edit rng, list)
+  Round { list, change_interval, live: Board { number: 0, prices, before: prices }, rng }
+}
+
+// The board on the screen, which stays as it is while a basket is being typed.
+pub fn Round.shown(self) -> Board { @draft?.board else @live }
+
+// Whether the labels have changed since the basket's first character.
+pub fn Round.is_late(self) -> Bool { @shown().number != @live.number }
+
+pub fn Round.time_left(self) -> Duration { @change_interval * boards_per_round - @elapsed }
+
+pub fn Round.time_to_change(self) -> Duration { @change_interval * (@live.number + 1) - @elapsed }
+
+pub fn Round.is_last_board(self) -> Bool { @live.number + 1 >= boards_per_round }
+
+pub fn Round.pass_time(edit self, time: Duration) {
+  @elapsed += time
+  while @time_to_change() <= 0s and not @is_last_board() {
+    @live.before = @live.prices
+    dealer.change_prices(edit @rng, @list, edit @live.prices)
+    @live.number += 1
+  }
+}
+
+pub fn Round.typed(self) -> Text { @draft?.text else "" }
+
+pub fn Round.type_char(edit self, char: Char) {
+  @draft = Draft { text: "{@typed()}{char}", board: @shown() }
+}
+
+pub fn Round.delete_char(edit self) {
+  edit draft = @draft else return
+  _ = draft.text.pop()
+  if draft.text.is_empty() { @start_over() }
+}
+
+pub fn Round.start_over(edit self) { @draft = none }
+
+pub fn Round.reading(self) -> Reading { shorthand.parse(@typed(), @shown().prices.labels) }
+
+// Charges for the typed basket and scores it, or fails with a Refusal.
+pub fn Round.check_out(self) -> Outcome {
+  reading = @reading()
+  if reading.mistake is some(mistake) { fail Refusal.mistyped(mistake) }
+  missing = basket.missing(@list, reading.items)
+  if not missing.is_empty() { fail Refusal.still_needs(missing) }
+
+  paid = ring_up(reading.items, @shown().prices.coupon)
+  best = @cheapest_receipt()
+  Outcome {
+    list: @list,
+    paid,
+    cheapest: best,
+    points: score.points(paid.total(), best.total()),
+    beat_the_change: not @is_late() and @time_left() > 0s,
+  }
+}
+
+// When time runs out, a basket that only lacks its Enter still counts.
+pub fn Round.time_out(self) -> Outcome {
+  @check_out() catch _refusal {
+    Outcome {
+      list: @list,
+      paid: none,
+      cheapest: @cheapest_receipt(),
+      points: 0,
+      beat_the_change: false,
+    }
+  }
+}
+
+fn Round.cheapest_receipt(self) -> Receipt {
+  prices = @shown().prices
+  items = cheapest_basket(@list, prices) else panic("the shop stocks everything on the list")
+  ring_up(items, prices.coupon)
+}

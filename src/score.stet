@@ -1,0 +1,18 @@
+// Scores a basket by how close it came to the cheapest.
+
+pub const full_marks = 100
+
+pub type Points = Int where 0 <= it <= full_marks
+
+// Each 1% over the cheapest costs two points. The loss is rounded up, so that even a cent counts.
+pub fn points(paid: Int, cheapest: Int) -> Points {
+  require 0 <= cheapest <= paid
+
+  over = paid - cheapest
+  if over == 0 { return full_marks }
+  if 2 * over >= cheapest { return 0 }
+  full_marks - (2 * full_marks * over).ceil_div(cheapest)
+}
+
+expect points(1000, 1000) == 100 and points(1001, 1000) == 99 and points(1100, 1000) == 80
+expect points(1495, 1000) == 1 and points(1500, 1000) == 0 and points(90_000, 1000) == 0
