@@ -1,4 +1,5 @@
 import ./model
+import ./player { best_text }
 
 const interval = 8s
 const shopping = [Need { product: :eggs, amount: 14 }, Need { product: :rice, amount: 2000 }]
@@ -10,10 +11,6 @@ fn new_round(seed: Int) -> Round { Round.new(copy shopping, interval, random.new
 
 fn Round.type_text(edit self, text: Str) {
   for char in text.chars { @type_char(char) }
-}
-
-fn Round.best_text(self) -> Text {
-  shorthand.format(cheapest_basket(@list, @shown().prices) else panic("it can't be filled"))
 }
 
 fn Round.refusal(self) -> Refusal? {
@@ -34,7 +31,7 @@ test "the labels change on the beat, and stop when time is up" {
 
 test "the cheapest basket gets full marks, even if the labels change as it's typed" (seed: u32) {
   var round = new_round(seed)
-  text = round.best_text()
+  text = best_text(round)
   round.type_text(text[..1])
   round.pass_time(2 * interval)
   round.type_text(text[1..])
@@ -64,7 +61,7 @@ test "a basket that's mistyped or too small is refused" {
 test "when time runs out, only a basket that fills the list scores, and without a star" {
   var round = new_round(1)
   round.pass_time(5 * interval)
-  text = round.best_text()
+  text = best_text(round)
   round.type_text(text[..1])
   round.pass_time(interval)
   expect round.time_out().paid is none and round.time_out().points == 0
