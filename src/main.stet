@@ -6,6 +6,7 @@ import io
 import screen_io { ScreenIo }
 import terminal
 import extra/term_ui as ui
+import ./game { Game }
 import ./view
 
 // A shopping arithmetic race: type the cheapest basket while the labels keep changing.
@@ -14,11 +15,15 @@ data Options is cli.Cli {}
 // How long the program has to finish after a signal such as SIGTERM.
 const time_to_stop = 5s
 
+// A quick Esc and then a letter has to be two keys, and not Alt with the letter.
+const screen_options = ui.Options { uses_alt: false, uses_mouse: false }
+
 // Takes over the terminal, runs the view until it ends, and then puts the terminal back.
-fn run_on_screen() -> ui.Ending {
-  var state = 0
+fn run_on_screen(edit state: Game) -> ui.Ending {
   (ending, received) = terminal.full_screen(time_to_stop, screen => with ScreenIo = screen.io() {
-    ui.run(edit state, (edit _draft, edit provider) => with ui.View = edit provider { view.show() })
+    ui.run(edit state, screen_options, (edit draft, edit provider) => with ui.View = edit provider {
+      view.show(edit draft)
+    })
   })
 
   // If a signal stopped the program, it exits by that signal once main has returned.
@@ -28,7 +33,8 @@ fn run_on_screen() -> ui.Ending {
 
 fn main() -> u8 {
   _ = cli.read<Options>("beat-the-prices") catch e { return cli.report(e) }
-  ending = run_on_screen() catch e {
+  var state = Game.new(u32(Random.below(1_000_000)), 8s)
+  ending = run_on_screen(edit state) catch e {
     return io.report(1, "beat-the-prices: can't use the terminal: {e}")
   }
 

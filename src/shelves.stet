@@ -1,62 +1,81 @@
 // Draws the shelves: a row of labels for each product, and the coupon at the end of the last row.
 import extra/term_ui as ui
 import extra/tui { Frame, Style }
-import ./shop { Coupon, Label, Need, Prices, Product, money }
+import ./basket { Item }
+import ./round { Board }
+import ./shop { Coupon, Label, Need, Product, money }
+import ./styles { accent, bad, badge, bold, good, muted, plain }
 
-const heading_width = 16
+const heading_width = 17
 const card_width = 20
 const shelf_height = 3
 
-const plain = Style {}
-const bold = Style { bold: true }
-const muted = Style { dim: true }
-const letter_style = Style { color: :cyan, bold: true, reverse: true }
-const offer_style = Style { color: :yellow, bold: true, reverse: true }
-const coupon_style = Style { color: :magenta }
-
-pub fn show(list: [Need], prices: Prices) {
-  var products = prices.labels.map(label => label.product)
+// `items` is the basket so far, with an item for each of the board's labels.
+pub fn show(list: [Need], board: Board, items: [Item]) {
+  var products = items.map(item => item.label.product)
   products.dedup()
   ui.canvas(height: :fixed(products.size * shelf_height), (edit frame) => {
     for shelf, product in products {
       top = shelf * shelf_height
-      draw_heading(edit frame, top, product, list.first_where(need => need.product == product))
+      need = list.first_where(each => each.product == product)
+      draw_heading(edit frame, top, product, need, basket.amount_of(product, items))
 
       var left = heading_width
-      for label in prices.labels.filter(label => label.product == product) {
-        draw_label(edit frame, left, top, label)
+      for at, item in items {
+        if item.label.product != product { continue }
+        draw_item(edit frame, left, top, item, board.before.labels[at])
         left += card_width
       }
 
-      if shelf == products.size - 1 { draw_coupon(edit frame, left, top, prices.coupon) }
+      if shelf == products.size - 1 {
+        draw_coupon(edit frame, left, top, board.prices.coupon, board.before.coupon)
+      }
     }
   })
 }
 
-fn draw_heading(edit frame: Frame, top: Int, product: Product, need: read Need?) {
+fn draw_heading(edit frame: Frame, top: Int, product: Product, need: read Need?, have: Int) {
   frame.put(0, top, product.title, bold)
-  if need is some(wanted) {
-    frame.put(0, top + 1, "need {product.measure(wanted.amount)}", plain)
-  } else {
-    frame.put(0, top + 1, "not on the list", muted)
+  wanted = need else return frame.put(0, top + 1, "not on the list", muted)
+  frame.put(0, top + 1, "need {product.measure(wanted.amount)}", plain)
+  if have >= wanted.amount {
+    frame.put(0, top + 2, "✓ {product.measure(have)}", good)
+  } else if have > 0 {
+    frame.put(0, top + 2, "have {product.measure(have)}", muted)
   }
 }
 
-fn draw_label(edit frame: Frame, left: Int, top: Int, label: Label) {
-  draw_box(edit frame, left, top, card_width, muted)
-  frame.put(left + 1, top, " {label.letter} ", letter_style)
-  if label.is_three_for_two { frame.put(left + 9, top, " 3 FOR 2 ", offer_style) }
+// `before` is what the label said before the last change.
+fn draw_item(edit frame: Frame, left: Int, top: Int, item: Item, before: Label) {
+  label = item.label
+  draw_box(edit frame, left, top, card_width, if item.count > 0 { accent } else { muted })
+  frame.put(left + 1, top, " {label.letter} ", badge(accent))
+  if label.is_three_for_two { frame.put(left + 9, top, " 3 FOR 2 ", badge(styles.offer)) }
 
   frame.put(left + 2, top + 1, label.product.measure(label.size), plain)
   frame.put(left + 12, top + 1, money(label.price).pad_start(6), bold)
+  if item.count > 0 { frame.put(left + 1, top + 2, " ×{item.count} ", accent) }
+
+  (note, style) = change_note(before, label) else return
+  frame.put(left + card_width - 4 - note.char_count(), top + 2, " {note} ", style)
 }
 
-fn draw_coupon(edit frame: Frame, left: Int, top: Int, coupon: Coupon) {
-  draw_box(edit frame, left, top, 2 * card_width, coupon_style)
-  frame.put(left + 1, top, " COUPON ", Style { ..coupon_style, bold: true, reverse: true })
+fn change_note(before: Label, label: Label) -> (Text, Style)? {
+  if label.size != before.size { return ("new size", styles.offer) }
+  if label.price > before.price { return ("▲ {money(label.price - before.price)}", bad) }
+  if label.price < before.price { return ("▼ {money(before.price - label.price)}", good) }
+  if before.is_three_for_two and not label.is_three_for_two { return ("offer over", bad) }
+  none
+}
+
+fn draw_coupon(edit frame: Frame, left: Int, top: Int, coupon: Coupon, before: Coupon) {
+  border = Style { ..styles.coupon, bold: false }
+  draw_box(edit frame, left, top, 2 * card_width, border)
+  title = if coupon == before { " COUPON " } else { " NEW COUPON " }
+  frame.put(left + 1, top, title, badge(styles.coupon))
   terms = "{money(coupon.discount)} off if you spend {money(coupon.minimum)}"
   frame.put(left + 2, top + 1, terms, bold)
-  frame.put(left + 2, top + 2, " packs in a 3 for 2 don't count ", coupon_style)
+  frame.put(left + 1, top + 2, " packs in a 3 for 2 don't count ", border)
 }
 
 fn draw_box(edit frame: Frame, left: Int, top: Int, width: Int, style: Style) {

@@ -41,6 +41,12 @@ pub data Prices { labels: List<Label>, coupon: Coupon }
 // One entry on a shopping list.
 pub data Need { product: Product, amount: Amount }
 
+// Returns words such as "14 eggs" or "2 kg of rice".
+pub fn Need.text(self) -> Text {
+  measure = @product.measure(@amount)
+  if @product.unit is :pieces { measure } else { "{measure} of {@product.name}" }
+}
+
 type Dollars = Decimal(2)
 
 pub fn money(cents: Int) -> Text { "${Dollars.units(cents)}" }

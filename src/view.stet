@@ -1,24 +1,73 @@
-// What the screen shows, and what each key does.
+// Chooses the screen, and says what each key does.
 import extra/term_ui as ui
-import ./shelves
-import ./shop { Coupon, Label, Need, Prices }
+import ./game { Game, list_sizes }
+import ./shop { money }
+import ./shopping_screen
+import ./styles { accent, badge, muted }
 
-const list = [Need { product: :eggs, amount: 14 }, Need { product: :rice, amount: 2000 }]
+// The game's clock moves on by this much at each beat. It doesn't catch up on missed beats, so the
+// labels never change unseen, and Ctrl-Z pauses it.
+const beat = 100ms
 
-const prices = Prices {
-  labels: [
-    Label { letter: 'a', product: :eggs, size: 6, price: 200, is_three_for_two: true },
-    Label { letter: 'b', product: :eggs, size: 10, price: 310 },
-    Label { letter: 'c', product: :rice, size: 500, price: 150, is_three_for_two: true },
-    Label { letter: 'd', product: :rice, size: 2000, price: 520 },
-    Label { letter: 'e', product: :mints, size: 20, price: 45 },
-  ],
-  coupon: Coupon { minimum: 1200, discount: 250 },
-}
+const columns = 80
+const rows = 24
 
 // This runs again after every key or timer, so the state may only change inside a handler.
-pub fn show() {
-  shelves.show(list, prices)
-  if ui.is_pressed(:char('q'), help: "quit") { ui.quit() }
-  ui.key_help()
+pub fn show(edit state: Game) {
+  ui.column(width: :fixed(columns), height: :fixed(rows), () => {
+    title_bar(state)
+    ui.column(height: :fill, padding: (1, 0), () => {
+      ui.label("")
+      screen(state)
+      ui.spacer()
+      ui.label(key_help(state), style: muted)
+    })
+  })
+
+  handle_keys(edit state)
+  if ui.every("beat", beat) { state.pass_time(beat) }
+}
+
+fn title_bar(state: Game) {
+  number = state.outcomes.size + if state.phase is :shopping(_) { 1 } else { 0 }
+  ui.row(padding: (1, 0), style: badge(accent), () => {
+    ui.label("BEAT THE PRICE CHANGES", width: :fill)
+    if state.phase is not :welcome {
+      ui.label("List {number} of {list_sizes.size}   Score {state.score()}   ★ {state.stars()}")
+    }
+  })
+}
+
+fn screen(state: Game) {
+  match state.phase {
+    :welcome => ui.label("Type the cheapest basket that fills the list.")
+    :shopping(current) => shopping_screen.show(current, state.refusal)
+    :receipt(outcome) => ui.label("The cheapest basket cost {money(outcome.cheapest.total())}.")
+    :finished => ui.label("The shop has closed.")
+  }
+}
+
+fn key_help(state: Game) -> Str {
+  match state.phase {
+    :welcome => "Enter start   q quit"
+    :shopping(_) => "Enter ring it up   Backspace delete   Esc start over   Ctrl-C quit"
+    :receipt(_) => "Enter go on   q quit"
+    :finished => "Enter play again   q quit"
+  }
+}
+
+fn handle_keys(edit state: Game) {
+  ui.intercept_keys(event => {
+    match event {
+      :key(:enter, _) => state.confirm()
+      :key(:char(char), :plain) if state.phase is :shopping(_) => state.edit_basket(:add(char))
+      :key(:backspace, _) => state.edit_basket(:delete)
+      :key(:escape, _) | :key(:char('u'), :ctrl) => state.edit_basket(:start_over)
+      else => return false
+    }
+
+    true
+  })
+
+  if ui.is_pressed(:char('q')) { ui.quit() }
 }

@@ -1,9 +1,86 @@
 // A Session runs the view with no terminal.
+import ./player { best_text, current_round }
+
+const interval = 8s
+const backspace = "\x7f"
+const escape = "\x1b"
+
+type Play { state: Game, session: ui.Session }
+
+fn Play.new(seed: u32) -> Play {
+  Play { state: Game.new(seed, interval), session: ui.Session.new((columns, rows)) }
+}
+
+fn Play.screen(edit self) -> Text {
+  @session.render((edit provider) => with ui.View = edit provider { show(edit @state) }).text()
+}
+
+fn Play.press(edit self, keys: Str) -> Text {
+  _ = @screen()
+  @session.send_keys(keys, uses_alt: false)
+  @screen()
+}
+
+fn Play.wait(edit self, time: Duration) -> Text {
+  for _ in 0..time.ms() / beat.ms() {
+    _ = @screen()
+    @session.advance(beat)
+  }
+
+  @screen()
+}
+
+fn shelves_on(screen: Str) -> Text { screen.lines()[4..13].join("\n") }
 
 test "the shelves show the list, the labels and the coupon" {
-  var session = ui.Session.new((80, 24))
-  screen = session.render((edit provider) => with ui.View = edit provider { show() }).text()
-  for text in ["need 14 eggs", "need 2 kg", "500 g      $1.50", "3 FOR 2", "$2.50 off"] {
+  var play = Play.new(1)
+  screen = play.press("\r")
+  prices = current_round(play.state).shown().prices
+  for text in ["need 14 eggs", "need 2 kg", "Labels change in 8s", "48s for this list"] {
     expect screen.contains(text)
   }
+
+  for label in prices.labels {
+    size = label.product.measure(label.size)
+    expect screen.contains("{size.pad_end(10)}{shop.money(label.price).pad_start(6)}")
+  }
+
+  expect screen.count("3 FOR 2") == 2
+  expect screen.contains("off if you spend {shop.money(prices.coupon.minimum)}")
+}
+
+test "the labels change every eight seconds, and the changes are pointed out" {
+  var play = Play.new(1)
+  first = shelves_on(play.press("\r"))
+  expect shelves_on(play.wait(interval - beat)) == first
+  changed = play.wait(beat)
+  expect changed.contains("new size") and (changed.contains("▲") or changed.contains("▼"))
+}
+
+test "the first character holds the shelves, until the basket is emptied" {
+  var play = Play.new(1)
+  held = shelves_on(play.press("\r2"))
+  late = play.wait(interval)
+  expect shelves_on(late) == held and late.contains("you still pay the prices above")
+  expect shelves_on(play.press(each(backspace, escape, "\x15"))) != held
+}
+
+test "the screen says what's wrong with a basket" {
+  var play = Play.new(1)
+  expect play.press("\r\r").contains("You still need 14 eggs and 2 kg of rice.")
+  expect play.press("2").contains("Prices held")
+  expect play.press("\r").contains("Put a label's letter right after the number")
+  expect play.press("c").contains("×2")
+  expect play.press("q").contains("There's no label \"q\".") and not play.session.has_quit()
+}
+
+test "the end of a long line stays in sight" {
+  var play = Play.new(1)
+  expect play.press("\r{"a ".repeat(60)}12b").contains("a a 12b")
+}
+
+test "the cheapest basket scores 100 and a star" {
+  var play = Play.new(1)
+  _ = play.press("\r")
+  expect play.press("{best_text(current_round(play.state))}\r").contains("Score 100   ★ 1")
 }
