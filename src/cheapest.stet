@@ -12,7 +12,7 @@ pub fn cheapest_basket(list: [Need], prices: Prices) -> List<Item>? {
   plain = try search(prices.labels, list, 0, none)
   coupon = prices.coupon
   best = search(prices.labels, list, coupon.minimum, plain.charge + coupon.discount) else plain
-  best.lines.map(line => Item { label: line.label, count: line.count() })
+  best.lines.map(line => line.item())
 }
 
 // Returns what the list would cost at best if there were no coupon.

@@ -12,6 +12,8 @@ pub data Line { label: Label, trios: Count, singles: Count }
 
 pub fn Line.count(self) -> Count { 3 * @trios + @singles }
 
+pub fn Line.item(self) -> Item { Item { label: @label, count: @count() } }
+
 pub fn Line.charge(self) -> Int { (2 * @trios + @singles) * @label.price }
 
 pub fn Line.coupon_spend(self) -> Int { @singles * @label.price }
@@ -20,6 +22,8 @@ pub fn Line.coupon_spend(self) -> Int { @singles * @label.price }
 pub fn Line.skips_offer(self) -> Bool { @label.is_three_for_two and @singles >= 3 }
 
 pub data Receipt { lines: List<Line>, coupon: Coupon }
+
+pub fn Receipt.items(self) -> List<Item> { @lines.map(line => line.item()) }
 
 pub fn Receipt.coupon_spend(self) -> Int { @lines.sum(line => line.coupon_spend()) }
 

@@ -41,12 +41,6 @@ pub data Prices { labels: List<Label>, coupon: Coupon }
 // One entry on a shopping list.
 pub data Need { product: Product, amount: Amount }
 
-// Returns words such as "14 eggs" or "2 kg of rice".
-pub fn Need.text(self) -> Text {
-  measure = @product.measure(@amount)
-  if @product.unit is :pieces { measure } else { "{measure} of {@product.name}" }
-}
-
 type Dollars = Decimal(2)
 
 pub fn money(cents: Int) -> Text { "${Dollars.units(cents)}" }
@@ -60,6 +54,11 @@ pub fn Product.measure(self, amount: Int) -> Text {
     :grams => metric(amount, "g", "kg")
     :millilitres => metric(amount, "ml", "L")
   }
+}
+
+// Returns words such as "14 eggs" or "2 kg of rice".
+pub fn Product.portion(self, amount: Int) -> Text {
+  if @unit is :pieces { @measure(amount) } else { "{@measure(amount)} of {@name}" }
 }
 
 fn metric(amount: Int, small_unit: Str, large_unit: Str) -> Text {

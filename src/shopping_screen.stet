@@ -70,6 +70,8 @@ fn hold_notice(current: Round) {
 fn refusal_text(refusal: Refusal) -> Text {
   match refusal {
     :mistyped(mistake) => mistake.message()
-    :still_needs(needs) => "You still need {needs.map(need => need.text()).join(" and ")}."
+    :still_needs(needs) => {
+      "You still need {needs.map(need => need.product.portion(need.amount)).join(" and ")}."
+    }
   }
 }

@@ -1,7 +1,7 @@
 // Chooses the screen, and says what each key does.
 import extra/term_ui as ui
 import ./game { Game, list_sizes }
-import ./shop { money }
+import ./receipt_screen
 import ./shopping_screen
 import ./styles { accent, badge, muted }
 
@@ -42,7 +42,7 @@ fn screen(state: Game) {
   match state.phase {
     :welcome => ui.label("Type the cheapest basket that fills the list.")
     :shopping(current) => shopping_screen.show(current, state.refusal)
-    :receipt(outcome) => ui.label("The cheapest basket cost {money(outcome.cheapest.total())}.")
+    :receipt(outcome) => receipt_screen.show(outcome)
     :finished => ui.label("The shop has closed.")
   }
 }

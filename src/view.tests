@@ -1,5 +1,6 @@
 // A Session runs the view with no terminal.
 import ./player { best_text, current_round }
+import ./shop
 
 const interval = 8s
 const backspace = "\x7f"

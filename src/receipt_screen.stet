@@ -1,0 +1,92 @@
+// The screen after a list: the player's receipt beside the cheapest one, with each total explained.
+import extra/term_ui as ui
+import extra/tui { Style }
+import ./basket
+import ./register { Line, Receipt }
+import ./round { Outcome }
+import ./shop { Need, money }
+import ./shorthand
+import ./styles { bad, bold, good, muted, plain }
+
+pub fn show(outcome: Outcome) {
+  verdict(outcome)
+  ui.row(() => {
+    if outcome.paid is some(paid) {
+      receipt_panel("Yours", paid, outcome.list)
+    } else {
+      ui.panel("Yours", width: :fill, padding: (1, 0), () => ui.label("No sale", style: muted))
+    }
+
+    receipt_panel("Cheapest", outcome.cheapest, outcome.list)
+  })
+}
+
+fn verdict(outcome: Outcome) {
+  paid = outcome.paid else {
+    ui.label("Time's up! 0 points", style: bad)
+    return ui.label("There was no basket that filled the list.", style: muted)
+  }
+
+  over = paid.total() - outcome.cheapest.total()
+  points = outcome.points.with_noun("point", "points")
+  if over == 0 {
+    ui.label("Nothing is cheaper! {points}", style: good)
+  } else {
+    ui.label("{money(over)} over the cheapest basket: {points}", style: bold)
+  }
+
+  if outcome.beat_the_change {
+    ui.label("★ You beat the change.", style: styles.offer)
+  } else {
+    ui.label("The labels changed first, so you paid the prices that you held.", style: muted)
+  }
+}
+
+fn receipt_panel(title: Str, receipt: Receipt, list: [Need]) {
+  ui.panel("{title}: {shorthand.format(receipt.items())}", width: :fill, padding: (1, 0), () => {
+    for line in receipt.lines.filter(line => line.count() > 0) { item_rows(line) }
+    coupon_row(receipt)
+    amount_row("TOTAL", money(receipt.total()), styles.badge(bold))
+    ui.text(spare_text(receipt, list), style: muted)
+  })
+}
+
+fn item_rows(line: Line) {
+  label = line.label
+  pack = "{label.product.portion(label.size)} @{money(label.price)}"
+  term = "{line.count()}{label.letter}".pad_start(3)
+  amount_row("{term} {pack}", money(line.count() * label.price), plain)
+
+  if line.trios > 0 {
+    reason = if line.skips_offer() { "3 for 2, rest to coupon" } else { "3 for 2" }
+    amount_row("    {reason}", "-{money(line.trios * label.price)}", styles.offer)
+  } else if line.skips_offer() {
+    ui.label("    3 for 2 skipped for the coupon", style: styles.offer)
+  }
+}
+
+fn coupon_row(receipt: Receipt) {
+  progress = "{money(receipt.coupon_spend())} of {money(receipt.coupon.minimum)}"
+  if receipt.discount() > 0 {
+    amount_row("Coupon: {progress}", "-{money(receipt.discount())}", styles.coupon)
+  } else {
+    ui.label("No coupon: {progress} counts", style: muted)
+  }
+}
+
+fn amount_row(text: Str, amount: Str, style: Style) {
+  ui.row(style: style, () => {
+    ui.label(text, width: :fill)
+    ui.label(amount)
+  })
+}
+
+fn spare_text(receipt: Receipt, list: [Need]) -> Text {
+  var spares = List<Text>()
+  for need in list {
+    spare = basket.amount_of(need.product, receipt.items()) - need.amount
+    if spare > 0 { spares.push(need.product.portion(spare)) }
+  }
+
+  if spares.is_empty() { "Just what the list asked for" } else { "Spare: {spares.join(", ")}" }
+}
