@@ -10,7 +10,17 @@ import ./game { Game }
 import ./view
 
 // A shopping arithmetic race: type the cheapest basket while the labels keep changing.
-data Options is cli.Cli {}
+data Options {
+  seconds: Seconds = 8,  // change the labels every N seconds
+  seed: u32?,            // play shop number N, which is the same every time
+}
+
+Options is cli.Cli
+
+type Seconds = Int where 1 <= it <= 3600
+
+// A shop that's chosen at random has a number that's short enough to pass on.
+const random_shops = 1_000_000
 
 // How long the program has to finish after a signal such as SIGTERM.
 const time_to_stop = 5s
@@ -32,8 +42,9 @@ fn run_on_screen(edit state: Game) -> ui.Ending {
 }
 
 fn main() -> u8 {
-  _ = cli.read<Options>("beat-the-prices") catch e { return cli.report(e) }
-  var state = Game.new(u32(Random.below(1_000_000)), 8s)
+  options = cli.read<Options>("beat-the-prices") catch e { return cli.report(e) }
+  seed = options.seed else u32(Random.below(random_shops))
+  var state = Game.new(seed, 1s * options.seconds)
   ending = run_on_screen(edit state) catch e {
     return io.report(1, "beat-the-prices: can't use the terminal: {e}")
   }

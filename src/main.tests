@@ -35,3 +35,19 @@ test "it says so if there's no terminal" {
   Terminal.attached = false
   expect main() == 1 and Log.lines.any(line => line.contains("can't use the terminal"))
 }
+
+test "the options set the shop and the pace" {
+  run_as_written()
+  Env.arguments = ["--seed", "42", "--seconds", "1"]
+
+  // Each list runs out after six seconds, and its receipt can be dismissed by the next Enter.
+  for list in 0..=5 { Stdin.after(1s + 8s * list, "\r") }
+  Stdin.after(42s, "q")
+  expect main() == 0 and Stdout.out.contains("--seed 42")
+}
+
+test "a pace of no seconds is refused" {
+  run_as_written()
+  Env.arguments = ["--seconds", "0"]
+  expect main() == 2
+}

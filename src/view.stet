@@ -4,6 +4,7 @@ import ./game { Game, list_sizes }
 import ./receipt_screen
 import ./shopping_screen
 import ./styles { accent, badge, muted }
+import ./summary_screens
 
 // The game's clock moves on by this much at each beat. It doesn't catch up on missed beats, so the
 // labels never change unseen, and Ctrl-Z pauses it.
@@ -40,10 +41,10 @@ fn title_bar(state: Game) {
 
 fn screen(state: Game) {
   match state.phase {
-    :welcome => ui.label("Type the cheapest basket that fills the list.")
+    :welcome => summary_screens.welcome(state.change_interval)
     :shopping(current) => shopping_screen.show(current, state.refusal)
     :receipt(outcome) => receipt_screen.show(outcome)
-    :finished => ui.label("The shop has closed.")
+    :finished => summary_screens.results(state)
   }
 }
 

@@ -85,3 +85,26 @@ test "the cheapest basket scores 100 and a star" {
   _ = play.press("\r")
   expect play.press("{best_text(current_round(play.state))}\r").contains("Score 100   ★ 1")
 }
+
+test "the first screen gives the rules and the pace" {
+  var play = Play.new(1)
+  screen = play.screen()
+  expect screen.contains("every 8s, and you have 48s") and not screen.contains("…")
+}
+
+test "the results list each basket, and Enter starts another game" {
+  var play = Play.new(7)
+  _ = play.press("\r")
+  expect play.wait(6 * interval + 2s).contains("Time's up!")
+  for _ in 0..4 {
+    _ = play.press("\r")
+    _ = play.press("{best_text(current_round(play.state))}\r")
+  }
+
+  screen = play.press("\r")
+  for text in ["no sale", "Bargain hunter", "400 of 500 points, and 4 of 5 stars", "--seed 7"] {
+    expect screen.contains(text)
+  }
+
+  expect play.press("\r").contains("List 1 of 5   Score 0")
+}
