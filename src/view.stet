@@ -11,22 +11,32 @@ import ./summary_screens
 const beat = 100ms
 
 const columns = 80
-const rows = 24
+const min_rows = 22
+const max_rows = 24
 
 // This runs again after every key or timer, so the state may only change inside a handler.
 pub fn show(edit state: Game) {
+  ui.with_size((width, height) => {
+    // Nobody is charged prices that they can't see, so neither the keys nor the clock do anything.
+    if width < columns or height < min_rows {
+      return ui.text("Paused. Make this window at least {columns} by {min_rows}, or press Ctrl-C.")
+    }
+
+    ui.row(padding: ((width - columns) / 2, 0), () => page(state, min(height, max_rows)))
+    handle_keys(edit state)
+    if ui.every("beat", beat) { state.pass_time(beat) }
+  })
+}
+
+fn page(state: Game, rows: Size) {
   ui.column(width: :fixed(columns), height: :fixed(rows), () => {
     title_bar(state)
     ui.column(height: :fill, padding: (1, 0), () => {
       ui.label("")
-      screen(state)
-      ui.spacer()
+      ui.column(height: :fill, () => screen(state))
       ui.label(key_help(state), style: muted)
     })
   })
-
-  handle_keys(edit state)
-  if ui.every("beat", beat) { state.pass_time(beat) }
 }
 
 fn title_bar(state: Game) {

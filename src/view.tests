@@ -9,7 +9,7 @@ const escape = "\x1b"
 type Play { state: Game, session: ui.Session }
 
 fn Play.new(seed: u32) -> Play {
-  Play { state: Game.new(seed, interval), session: ui.Session.new((columns, rows)) }
+  Play { state: Game.new(seed, interval), session: ui.Session.new((columns, min_rows)) }
 }
 
 fn Play.screen(edit self) -> Text {
@@ -107,4 +107,49 @@ test "the results list each basket, and Enter starts another game" {
   }
 
   expect play.press("\r").contains("List 1 of 5   Score 0")
+}
+
+test "the game waits while the window is too small to show the prices" {
+  var play = Play.new(1)
+  before = play.press("\r")
+  play.session.resize(each((columns - 1, min_rows), (columns, min_rows - 1)))
+  expect play.press("2c").contains("Paused") and play.wait(interval).contains("Paused")
+  play.session.resize((columns, min_rows))
+  expect play.screen() == before
+}
+
+test "the longest list fits the smallest window" {
+  var play = Play.new(1)
+  for _ in 0..3 {
+    _ = play.press("\r")
+    _ = play.press("{best_text(current_round(play.state))}\r")
+  }
+
+  screen = play.press("\r")
+  expect screen.contains("╭ j ")
+    and screen.contains("holds the prices")
+    and not screen.contains("…")
+  expect play.press("99a99b99c99d99e99f99g99h99i99j\r").count("TOTAL") == 2
+}
+
+type Tenths = Int where 0 <= it <= 30
+type Step = keys(Text) | enter | fill_list | erase | wait(Tenths) | resize(u8, u8)
+
+test "nothing that a player does breaks the game" (seed: u32, steps: List<Step>) {
+  var play = Play { ..Play.new(seed), state: Game.new(seed, 1s) }
+  for step in steps.first_items(30) {
+    match step {
+      :keys(text) => _ = play.press(text)
+      :enter => _ = play.press("\r")
+      :fill_list => if play.state.phase is :shopping(current) {
+        _ = play.press("{escape}{best_text(current)}")
+      }
+      :erase => _ = play.press(backspace)
+      :wait(tenths) => _ = play.wait(beat * tenths)
+      :resize(width, height) => play.session.resize((Int(width), Int(height)))
+    }
+
+    _ = play.screen()
+    expect play.state.outcomes.size <= 5 and play.state.score() <= 100 * play.state.outcomes.size
+  }
 }
