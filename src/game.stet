@@ -33,7 +33,7 @@ pub fn Game.new(seed: u32, change_interval: Duration) -> Game { Game { seed, cha
 
 pub fn Game.score(self) -> Int { @outcomes.sum(outcome => outcome.points) }
 
-pub fn Game.stars(self) -> Size { @outcomes.count(outcome => outcome.beat_the_change) }
+pub fn Game.stars(self) -> Size { @outcomes.count(outcome => outcome.has_star()) }
 
 pub fn Game.pass_time(edit self, time: Duration) {
   @pause_left -= time

@@ -4,6 +4,7 @@ import extra/tui { Style }
 import ./basket
 import ./register { Line, Receipt }
 import ./round { Outcome }
+import ./score { star_points }
 import ./shop { Need, money }
 import ./shorthand
 import ./styles { bad, bold, good, muted, plain }
@@ -35,10 +36,12 @@ fn verdict(outcome: Outcome) {
     ui.label("{money(over)} over the cheapest basket: {points}", style: bold)
   }
 
-  if outcome.beat_the_change {
+  if outcome.has_star() {
     ui.label("★ You beat the change.", style: styles.offer)
+  } else if outcome.beat_the_change {
+    ui.label("You beat the change, but a ★ takes {star_points} points.", style: muted)
   } else {
-    ui.label("The labels changed first, so you paid the prices that you held.", style: muted)
+    ui.label("You didn't beat the change, and paid the prices that you held.", style: muted)
   }
 }
 

@@ -33,7 +33,7 @@ fn outcome_for(paid: Receipt?) -> Outcome {
 test "both receipts explain their totals" {
   expect screen_for(outcome_for(receipt_for("5a 4b"))).trim() == """
     $4.00 over the cheapest basket: 0 points
-    ★ You beat the change.
+    You beat the change, but a ★ takes 80 points.
     ╭ Yours: 5a 4b ───────────────────────╮╭ Cheapest: 3a 3b ────────────────────╮
     │  5a 6 eggs @$2.00            $10.00 ││  3a 6 eggs @$2.00             $6.00 │
     │     3 for 2                  -$2.00 ││     3 for 2                  -$2.00 │

@@ -36,6 +36,8 @@ pub data Outcome {
   beat_the_change: Bool,
 }
 
+pub fn Outcome.has_star(self) -> Bool { @beat_the_change and @points >= score.star_points }
+
 // Why the register won't take a basket.
 pub type Refusal = mistyped(Mistake) | still_needs(List<Need>)
 

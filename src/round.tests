@@ -49,6 +49,15 @@ test "a basket beats the change if it's rung up under the labels that it began w
   expect not round.check_out().beat_the_change
 }
 
+test "a star takes both speed and 80 points" {
+  var round = new_round(1)
+  round.type_text(plenty)
+  outcome = round.check_out()
+  expect Outcome { ..outcome, points: 80 }.has_star()
+  expect not Outcome { ..outcome, points: 79 }.has_star()
+  expect not Outcome { ..outcome, points: 100, beat_the_change: false }.has_star()
+}
+
 test "a basket that's mistyped or too small is refused" {
   var round = new_round(1)
   expect round.refusal() == :still_needs(copy shopping)

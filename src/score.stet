@@ -2,6 +2,9 @@
 
 pub const full_marks = 100
 
+// A quick basket only earns a star if it scores this much.
+pub const star_points = 80
+
 pub type Points = Int where 0 <= it <= full_marks
 
 // Each 1% over the cheapest costs two points. The loss is rounded up, so that even a cent counts.

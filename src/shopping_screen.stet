@@ -2,6 +2,7 @@
 import extra/term_ui as ui
 import extra/tui
 import ./round { Refusal, Round }
+import ./score { star_points }
 import ./shelves
 import ./styles { accent, bad, bold, good, muted }
 
@@ -63,7 +64,7 @@ fn hold_notice(current: Round) {
   } else if current.is_late() {
     ui.label("The labels have changed, but you still pay the prices above.", style: styles.offer)
   } else {
-    ui.label("Prices held. Press Enter before the change for a ★", style: good)
+    ui.label("Prices held. Ring up {star_points} points before the change for a ★", style: good)
   }
 }
 

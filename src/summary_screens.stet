@@ -3,7 +3,7 @@ import extra/term_ui as ui
 import extra/tui { Run, Style }
 import ./game { Game, list_sizes }
 import ./round { Outcome, boards_per_round }
-import ./score { full_marks }
+import ./score { full_marks, star_points }
 import ./shop { money }
 import ./styles { accent, bold, good, muted, plain }
 
@@ -19,7 +19,7 @@ pub fn welcome(change_interval: Duration) {
     topic("Race", accent, """
       The labels change every {pace}s, and you have {pace * boards_per_round}s for each list.
       You pay the prices shown when you type your first character.
-      Ring up before they change again for a ★
+      Ring up {star_points} points or more before they change again for a ★
       """)
     topic("3 for 2", styles.offer, "Take three of the same pack, and one is free.")
     topic("Coupon", styles.coupon, """
@@ -62,7 +62,7 @@ fn outcome_row(outcome: Outcome) {
     outcome.paid.map(paid => money(paid.total())) else "no sale",
     money(outcome.cheapest.total()),
     "{outcome.points}",
-    if outcome.beat_the_change { "★" } else { " " },
+    if outcome.has_star() { "★" } else { " " },
     if outcome.points == full_marks { good } else { plain },
   )
 }
