@@ -12,8 +12,23 @@ pub fn amount_of(product: Product, items: [Item]) -> Int {
   items.sum(item => if item.label.product == product { item.count * item.label.size } else { 0 })
 }
 
+// Whether this is a basket from these shelves, which has an item for each label.
+pub spec fn is_from(items: [Item], labels: [Label]) -> Bool {
+  items.size == labels.size and every at in 0..labels.size { items[at].label == labels[at] }
+}
+
+pub spec fn held(product: Product, items: [Item]) -> Int {
+  items.sum(item => if item.label.product == product { item.count * item.label.size } else { 0 })
+}
+
+pub spec fn fills(list: [Need], items: [Item]) -> Bool {
+  every need in list { held(need.product, items) >= need.amount }
+}
+
 // Returns what's still needed, which is nothing if the basket fills the list.
 pub fn missing(list: [Need], items: [Item]) -> List<Need> {
+  claim result.is_empty() == fills(list, items)
+
   var short = List<Need>()
   for need in list {
     have = amount_of(need.product, items)

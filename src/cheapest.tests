@@ -11,7 +11,7 @@ const shelves: List<Label> = [
   Label { letter: 'e', product: :mints, size: 20, price: 45 },
 ]
 
-fn counts_with(coupon: Coupon) -> List<Count> {
+fn counts_with(coupon: Coupon) -> List<basket.Count> {
   items = cheapest_basket(shopping, Prices { labels: shelves, coupon }) else panic("it's stocked")
   items.map(item => item.count)
 }
