@@ -1,10 +1,10 @@
 // One shopping list, from its first labels to the register. There are no ports here, so the caller
 // says how much time has passed.
 import random { Rng }
-import ./basket { Item }
+import ./basket { Item, fills, is_from }
 import ./cheapest { cheapest_basket }
 import ./dealer
-import ./register { Receipt, ring_up }
+import ./register { Line, Receipt, accounts_for, amount_due, ring_up }
 import ./score { Points }
 import ./shop { Need, Prices }
 import ./shorthand { Mistake, Reading }
@@ -26,6 +26,10 @@ pub type Round {
   pub readonly draft: Draft? = none,
   rng: Rng,
 }
+  // From a basket's first character until it's emptied, nothing changes the board that was shown.
+  claim every method {
+    if @draft is some(draft) { draft.board == (old self).shown() }
+  }
 
 // `paid` is none if time ran out with no basket that filled the list.
 pub data Outcome {
@@ -47,7 +51,11 @@ pub fn Round.new(take list: List<Need>, change_interval: Duration, take rng: Rng
 }
 
 // The board on the screen, which stays as it is while a basket is being typed.
-pub fn Round.shown(self) -> Board { @draft?.board else @live }
+pub fn Round.shown(self) -> Board {
+  claim result == if @draft is some(draft) { draft.board } else { @live }
+
+  @draft?.board else @live
+}
 
 // Whether the labels have changed since the basket's first character.
 pub fn Round.is_late(self) -> Bool { @shown().number != @live.number }
@@ -59,6 +67,8 @@ pub fn Round.time_to_change(self) -> Duration { @change_interval * (@live.number
 pub fn Round.is_last_board(self) -> Bool { @live.number + 1 >= boards_per_round }
 
 pub fn Round.pass_time(edit self, time: Duration) {
+  claim @draft == old @draft
+
   @elapsed += time
   while @time_to_change() <= 0s and not @is_last_board() {
     @live.before = @live.prices
@@ -70,6 +80,8 @@ pub fn Round.pass_time(edit self, time: Duration) {
 pub fn Round.typed(self) -> Text { @draft?.text else "" }
 
 pub fn Round.type_char(edit self, char: Char) {
+  claim @draft is not none
+
   @draft = Draft { text: "{@typed()}{char}", board: @shown() }
 }
 
@@ -85,6 +97,9 @@ pub fn Round.reading(self) -> Reading { shorthand.parse(@typed(), @shown().price
 
 // Charges for the typed basket and scores it, or fails with a Refusal.
 pub fn Round.check_out(self) -> Outcome {
+  claim succeeds == (@reading().mistake is none and fills(@list, @reading().items))
+  claim if succeeds { is_fair(result, @list, @reading().items, @shown().prices) }
+
   reading = @reading()
   if reading.mistake is some(mistake) { fail Refusal.mistyped(mistake) }
   missing = basket.missing(@list, reading.items)
@@ -103,6 +118,14 @@ pub fn Round.check_out(self) -> Outcome {
 
 // When time runs out, a basket that only lacks its Enter still counts.
 pub fn Round.time_out(self) -> Outcome {
+  claim if @reading().mistake is none and fills(@list, @reading().items) {
+    is_fair(result, @list, @reading().items, @shown().prices)
+  } else {
+    result.paid is none and result.points == 0
+  }
+
+  claim is_cheapest(result.cheapest, @list, @shown().prices)
+
   @check_out() catch _refusal {
     Outcome {
       list: @list,
@@ -115,7 +138,41 @@ pub fn Round.time_out(self) -> Outcome {
 }
 
 fn Round.cheapest_receipt(self) -> Receipt {
+  claim is_cheapest(result, @list, @shown().prices)
+
   prices = @shown().prices
   items = cheapest_basket(@list, prices) else panic("the shop stocks everything on the list")
   ring_up(items, prices.coupon)
+}
+
+// The items are charged at these prices, and scored against the cheapest basket at the same ones.
+spec fn is_fair(outcome: Outcome, list: [Need], items: [Item], prices: Prices) -> Bool {
+  outcome.paid is some(paid)
+    and is_from(items, prices.labels)
+    and paid.coupon == prices.coupon
+    and accounts_for(paid.lines, items)
+    and (every other: List<Line> {
+      if accounts_for(other, items) {
+        amount_due(paid.lines, prices.coupon) <= amount_due(other, prices.coupon)
+      }
+    })
+    and is_cheapest(outcome.cheapest, list, prices)
+    and (outcome.points == score.full_marks)
+      == (amount_due(paid.lines, prices.coupon)
+        == amount_due(outcome.cheapest.lines, prices.coupon))
+}
+
+// The receipt is for a basket that fills the list, and no such basket can be rung up for less.
+spec fn is_cheapest(receipt: Receipt, list: [Need], prices: Prices) -> Bool {
+  receipt.coupon == prices.coupon
+    and (any items: List<Item> {
+      is_from(items, prices.labels) and fills(list, items) and accounts_for(receipt.lines, items)
+    })
+    and every other: List<Item> {
+      every lines: List<Line> {
+        if is_from(other, prices.labels) and fills(list, other) and accounts_for(lines, other) {
+          amount_due(receipt.lines, prices.coupon) <= amount_due(lines, prices.coupon)
+        }
+      }
+    }
 }

@@ -9,12 +9,19 @@ pub type Points = Int where 0 <= it <= full_marks
 
 // Each 1% over the cheapest costs two points. The loss is rounded up, so that even a cent counts.
 pub fn points(paid: Int, cheapest: Int) -> Points {
-  require 0 <= cheapest <= paid
+  proved require 0 <= cheapest <= paid
+  claim (result == full_marks) == (paid == cheapest)
 
   over = paid - cheapest
   if over == 0 { return full_marks }
   if 2 * over >= cheapest { return 0 }
   full_marks - (2 * full_marks * over).ceil_div(cheapest)
+}
+
+pub proof fn paying_more_never_scores_more(less: Int, more: Int, cheapest: Int) {
+  require 0 <= cheapest <= less <= more
+
+  claim points(more, cheapest) <= points(less, cheapest)
 }
 
 expect points(1000, 1000) == 100 and points(1001, 1000) == 99 and points(1100, 1000) == 80

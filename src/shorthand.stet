@@ -1,6 +1,6 @@
 // The shorthand for a basket. A label's letter takes one of its pack, and a number just before the
 // letter takes that many. So "2a d", "2ad" and "a, a, D" are all the same basket.
-import ./basket { Count, Item, max_count }
+import ./basket { Count, Item, is_from, max_count }
 import ./shop { Label }
 
 pub type Mistake = no_such_label(Char) | count_without_letter | too_many
@@ -18,6 +18,8 @@ pub fn Mistake.message(self) -> Text {
 pub data Reading { items: List<Item>, mistake: Mistake? }
 
 pub fn parse(text: Str, labels: [Label]) -> Reading {
+  claim is_from(result.items, labels)
+
   var items = labels.map(label => Item { label, count: 0 })
   add_packs(edit items, text) catch mistake { return Reading { items, mistake } }
   Reading { items, mistake: none }
