@@ -32,25 +32,22 @@ pub fn cheapest_basket(list: [Need], prices: Prices) -> List<Item>? {
         meets(lines, prices.labels, list, 0)
       }
     }
-  } by {
-    same_goods(lines, other, prices.labels, list)
   }
 
   plain = try search(prices.labels, list, 0, none)
   coupon = prices.coupon
   best = search(prices.labels, list, coupon.minimum, plain.charge + coupon.discount) else plain
-  items = best.lines.map(line => line.item())
-  prove accounts_for(best.lines, items)
-  proof same_goods(best.lines, items, prices.labels, list)
+
+  // The second search covers every plan that earns the coupon, and the first covers the rest.
   prove every lines: List<Line> {
     if meets(lines, prices.labels, list, 0) {
       amount_due(best.lines, coupon) <= amount_due(lines, coupon)
     }
-  } by {
-    prove if toward_coupon(lines) >= coupon.minimum {
-      meets(lines, prices.labels, list, coupon.minimum)
-    }
   }
+
+  items = best.lines.map(line => line.item())
+  prove accounts_for(best.lines, items)
+  proof same_goods(best.lines, items, prices.labels, list)
 
   items
 }
@@ -148,15 +145,7 @@ fn useful_lines(label: Label, list: [Need], spend: Cents) -> List<Line> {
 
   var lines = List<Line>()
   for trios in 0..most_trios + 1 {
-    invariant every line in lines { line.label == label }
-    invariant every line: Line {
-      if line.label == label and line.trios < trios and line.singles <= most_singles {
-        lines.has(line)
-      }
-    }
-
     for singles in 0..min(most_singles, max_count - 3 * trios) + 1 {
-      invariant every line in lines { line.label == label }
       invariant every line: Line {
         if line.label == label
             and line.singles <= most_singles

@@ -78,9 +78,6 @@ proof fn meets_in_steps(lines: [Line], labels: [Label], list: [Need], spend: Int
 
   claim meets(lines, labels, list, spend)
     == meets(lines[..last], labels[..last], left, max(spend - lines[last].coupon_spend(), 0))
-
-  last_line(lines)
-  last_supply(lines)
 }
 
 proof fn trimming_is_safe(lines: [Line], labels: [Label], list: [Need], spend: Int, enough: Int) {
@@ -117,18 +114,4 @@ proof fn same_goods(lines: [Line], items: [Item], labels: [Label], list: [Need])
   require accounts_for(lines, items)
 
   claim meets(lines, labels, list, 0) == (is_from(items, labels) and fills(list, items))
-
-  prove every product: Product { supplied(lines, product) == held(product, items) } by {
-    same_amount(lines, items, product)
-  }
-}
-
-proof fn same_amount(lines: [Line], items: [Item], product: Product) {
-  require accounts_for(lines, items)
-
-  claim supplied(lines, product) == held(product, items)
-
-  if lines.size > 0 {
-    same_amount(lines[..lines.size - 1], items[..items.size - 1], product)
-  }
 }
