@@ -1,18 +1,46 @@
 // Types into the built program, PROGRAM, on a terminal of its own, and checks what it draws.
-//
-// Keep this to starting, a key or two and quitting. Test whole screens with a ui.Session.
 import exec
 import net
 import settings
 import tasks
 import extra/tui
 
-// Plays the program's output on `screen`, which is a terminal emulator, until that shows `text`.
-fn wait_for(terminal: net.Conn, edit screen: tui.Pane, text: Str) {
-  while not screen.frame(0).text().contains(text) {
-    output = tasks.limit_waits(10s, () => terminal.next()) catch _ { none }
-    _ = screen.push(output else panic("it didn't show {text}, but {screen.frame(0).text()}"))
+// `screen` is a terminal emulator, which plays the program's output.
+type Player { terminal: net.ConnId, screen: tui.Pane }
+
+fn Player.text(self) -> Text { @screen.frame(0).text() }
+
+// Types the keys, and waits until the screen shows `text`.
+fn Player.press(edit self, keys: Str, text: Str) {
+  @terminal.add(keys.bytes)
+  while not @text().contains(text) {
+    output = tasks.limit_waits(10s, () => @terminal.next()) catch _ { none }
+    _ = @screen.push(output else panic("it didn't show {text}, but {@text()}"))
   }
+}
+
+// Returns the price on label c, which is the last on the first shelf.
+fn Player.last_egg_price(self) -> Text {
+  row = @text().lines().first_where(line => line.contains("need 14 eggs")) else panic("no eggs")
+  row.words().filter(word => word.starts_with("$")).last() else panic("no price in {row}")
+}
+
+fn play(edit player: Player) {
+  player.press("", "Enter start")
+  player.press("\r", "Enter ring it up")
+  player.press("2", "Prices held")
+  price = player.last_egg_price()
+  player.press("", "The labels have changed")
+  player.press("c 2f\r", "Enter go on")
+  if not player.text().contains("eggs @{price}") { panic("{price} wasn't held: {player.text()}") }
+
+  // These are the largest baskets that the lists allow.
+  for letters in ["abcdefg", "abcdefg", "abcdefghij", "abcdefghij"] {
+    player.press("\r", "Enter ring it up")
+    player.press("{letters.char_list().map(letter => "99{letter}").join("")}\r", "Enter go on")
+  }
+
+  player.press("\r", "The shop has closed")
 }
 
 fn main() {
@@ -27,15 +55,11 @@ fn main() {
 
   :started(child) = exec.start(program, options) else panic("it didn't start")
   terminal = Exec.stream(child, :input) else panic("it has no terminal")
-  var screen = tui.Pane.new(80, 24, 0)
-  wait_for(terminal, edit screen, "Enter start")
-  terminal.add("\r".bytes)
-  wait_for(terminal, edit screen, "need 14 eggs")
-  terminal.add("2c 2f\r".bytes)
-  wait_for(terminal, edit screen, "Enter go on")
-  terminal.add("q".bytes)
+  var player = Player { terminal, screen: tui.Pane.new(80, 24, 0) }
+  play(edit player)
+  player.terminal.add("q".bytes)
 
   // Read to the end, since it can't end while the terminal's buffer is full.
-  while tasks.limit_waits(10s, () => terminal.next()) is not none {}
+  while tasks.limit_waits(10s, () => player.terminal.next()) is not none {}
   if not exec.wait_for_end(child) is :exited(0) { panic("it didn't end cleanly") }
 }
