@@ -11,3 +11,16 @@
 4. The "cheapest basket" fills the list, and nothing that I could type fills it for a cent less.
 5. If I type the cheapest basket, I'm charged just what the game said it costs.
 6. Only a basket that fills the list scores. Only a cheapest one gets full marks, and paying more never scores more.
+
+## Other rules
+- The first list is always fourteen eggs and two kilos of rice. The first three lists have two products, and the last two have three.
+- A change gives one pack a new size and price, and another a new price. It also moves a three-for-two or draws a new coupon. The mints never change.
+- While a basket is being typed, the screen goes on showing the prices that it holds. Any character starts a basket, even a space, and deleting all of it lets the prices go.
+- A basket that's mistyped or doesn't fill the list is refused with the reason, and can be mended. The clock keeps running.
+- A basket holds at most 99 of each pack, and so does the cheapest one.
+- The running total isn't shown, since working it out is the game.
+- Lost points are rounded up, so a cent over scores 99. Half as much again as the cheapest scores 0.
+- When time runs out, a typed basket that fills the list is rung up, with no star. Enter is then ignored for a second and a half, so that a late one doesn't dismiss the receipt.
+- The clock stops while the game is suspended or its window is too small.
+- Pasted text is ignored. The q key quits on every screen but the one where a basket is typed.
+- Playing again moves on to the next shop number. Nothing is saved.
