@@ -34,13 +34,13 @@ fn countdown(current: Round) {
   style = if to_change <= change_warning { bad } else { accent }
   ui.row(gap: 2, () => {
     event = if current.is_last_board() { "Last prices end" } else { "Labels change" }
-    ui.label("{event} in {whole_seconds(to_change)}s", style: style, width: :fixed(23))
+    ui.label("{event} in {whole_seconds(to_change)}s", style: style, width: :fixed(24))
     ui.progress_bar(to_change.ms(), current.change_interval.ms(), style: style)
     ui.label(
       "{whole_seconds(current.time_left())}s for this list",
       style: if current.time_left() <= deadline_warning { bad } else { bold },
       align: :right,
-      width: :fixed(19),
+      width: :fixed(20),
     )
   })
 }

@@ -153,3 +153,10 @@ test "nothing that a player does breaks the game" (seed: u32, steps: List<Step>)
     expect play.state.outcomes.size <= 5 and play.state.score() <= 100 * play.state.outcomes.size
   }
 }
+
+test "the countdowns fit at the slowest pace" {
+  var play = Play { ..Play.new(1), state: Game.new(1, 1h) }
+  expect play.press("\r").contains("21600s for this list")
+  play.state.pass_time(5h)
+  expect play.screen().contains("Last prices end in 3600s")
+}
