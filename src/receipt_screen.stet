@@ -9,17 +9,21 @@ import ./shop { Need, money }
 import ./shorthand
 import ./styles { bad, bold, good, muted, plain }
 
+// The rows that a receipt may need besides its items': two of border, the coupon, the total, and
+// two for what's spare.
+const other_rows = 6
+
 pub fn show(outcome: Outcome) {
   verdict(outcome)
-  ui.row(() => {
+  ui.with_size((_, rows) => ui.row(() => {
     if outcome.paid is some(paid) {
-      receipt_panel("Yours", paid, outcome.list)
+      receipt_column("Yours", paid, outcome.list, rows)
     } else {
       ui.panel("Yours", width: :fill, padding: (1, 0), () => ui.label("No sale", style: muted))
     }
 
-    receipt_panel("Cheapest", outcome.cheapest, outcome.list)
-  })
+    receipt_column("Cheapest", outcome.cheapest, outcome.list, rows)
+  }))
 }
 
 fn verdict(outcome: Outcome) {
@@ -45,13 +49,26 @@ fn verdict(outcome: Outcome) {
   }
 }
 
-fn receipt_panel(title: Str, receipt: Receipt, list: [Need]) {
-  ui.panel("{title}: {shorthand.format(receipt.items())}", width: :fill, padding: (1, 0), () => {
-    for line in receipt.lines.filter(line => line.count() > 0) { item_rows(line) }
-    coupon_row(receipt)
-    amount_row("TOTAL", money(receipt.total()), styles.badge(bold))
-    ui.text(spare_text(receipt, list), style: muted)
-  })
+// A receipt that's too long for the window gives up its border, so that it loses none of its rows.
+fn receipt_column(title: Str, receipt: Receipt, list: [Need], rows: Size) {
+  if receipt.lines.sum(item_height) + other_rows <= rows {
+    ui.panel("{title}: {shorthand.format(receipt.items())}", width: :fill, padding: (1, 0), () => {
+      receipt_rows(receipt, list, "TOTAL")
+    })
+  } else {
+    ui.column(width: :fill, padding: (2, 0), () => receipt_rows(receipt, list, "{title}: TOTAL"))
+  }
+}
+
+fn receipt_rows(receipt: Receipt, list: [Need], total_title: Str) {
+  for line in receipt.lines.filter(line => line.count() > 0) { item_rows(line) }
+  coupon_row(receipt)
+  amount_row(total_title, money(receipt.total()), styles.badge(bold))
+  ui.text(spare_text(receipt, list), style: muted)
+}
+
+fn item_height(line: Line) -> Size {
+  if line.count() == 0 { 0 } else if line.trios > 0 or line.skips_offer() { 2 } else { 1 }
 }
 
 fn item_rows(line: Line) {

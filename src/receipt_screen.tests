@@ -1,13 +1,14 @@
 import random
 import ./basket { Count, Item }
 import ./dealer
+import ./reader
 import ./shop { Coupon, Label }
 
-// This is the room that the view leaves for a screen.
-const room = (78, 21)
+// The smallest window leaves a screen 19 rows, and a large one leaves it 21.
+type Rows = Int where 19 <= it <= 21
 
-fn screen_for(outcome: Outcome) -> Text {
-  var session = ui.Session.new(room)
+fn screen_for(outcome: Outcome, rows: Int = 19) -> Text {
+  var session = ui.Session.new((78, rows))
   session.render((edit provider) => with ui.View = edit provider { show(outcome) }).text()
 }
 
@@ -51,25 +52,48 @@ test "a list that ran out of time still shows the cheapest basket" {
   expect screen.contains("Time's up!") and screen.contains("Cheapest: 3a 3b")
 }
 
-// Returns the amounts in the last column of the left-hand receipt, in cents.
-fn printed_amounts(screen: Str) -> List<Int> {
-  screen.lines().filter_map(line => {
-    row = try line.split_text("│").get(1)
-    word = try row.words().last()
-    if not word.contains("$") { return none }
-    word.replace("$", "").replace(".", "").to_int()
+// Returns the rows of the left-hand receipt, without any border.
+fn printed_rows(screen: Str) -> List<Text> {
+  screen.lines()[2..].filter_map(line => {
+    row = reader.columns(line, 2, 37).trim()
+    if line.starts_with("╭") or line.starts_with("╰") or row.is_empty() { return none }
+    "{row.trim_prefix("Yours: ").words().list().join(" ")}"
   })
 }
 
-test "any receipt fits the screen, and its amounts add up" (seed: u32, counts: [Count; 10]) {
+// Returns the amounts in the last column of the left-hand receipt, in cents.
+fn printed_amounts(screen: Str) -> List<Int> {
+  printed_rows(screen).filter_map(row => reader.cents(try row.words().last()))
+}
+
+fn check_fit(seed: u32, counts: [Count], rows: Rows) {
   var rng = random.new(seed)
   list = dealer.new_list(edit rng, 3)
   prices = dealer.new_prices(edit rng, list)
   items = List.filled_by(10, at => Item { label: prices.labels[at], count: counts[at] })
   paid = register.ring_up(items, prices.coupon)
-  screen = screen_for(Outcome { ..outcome_for(paid), list, cheapest: paid })
+  outcome = Outcome { ..outcome_for(paid), list, cheapest: paid }
+  screen = screen_for(outcome, rows)
 
   amounts = printed_amounts(screen)
   expect amounts.last() == paid.total() and amounts[..amounts.size - 1].sum() == paid.total()
-  expect screen.lines()[3..].all(line => not line.contains("…"))
+  expect screen.lines().all(line => line.starts_with("╭") or not line.contains("…"))
+
+  // A row that has no room may vanish without an ellipsis, so compare with a far taller window.
+  expect printed_rows(screen) == printed_rows(screen_for(outcome, 50))
+}
+
+test "any receipt fits the screen, and its amounts add up" (
+  seed: u32,
+  counts: [Count; 10],
+  rows: Rows,
+) {
+  check_fit(seed, counts, rows)
+}
+
+test "the longest receipts fit the screen" {
+  left_out = each(0..4)
+  counts: List<Count> = List.filled_by(10, at => if at < 10 - left_out { 99 } else { 0 })
+  rows = each(19, 20, 21)
+  for seed in 0..20 { check_fit(u32(seed), counts, rows) }
 }

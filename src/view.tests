@@ -132,6 +132,19 @@ test "the longest list fits the smallest window" {
   expect play.press("99a99b99c99d99e99f99g99h99i99j\r").count("TOTAL") == 2
 }
 
+test "the longest receipt keeps its last rows in the smallest window" {
+  var play = Play.new(42)
+  for _ in 0..3 {
+    _ = play.press("\r")
+    _ = play.press("{best_text(current_round(play.state))}\r")
+  }
+
+  play.session.resize((columns, each(min_rows..=max_rows)))
+  screen = play.press("\r99a99b99c99d99e99f99g99h99i99j\r")
+  expect screen.count("TOTAL") == 2 and screen.count("Spare: ") == 2
+  expect screen.contains("kg of pasta  ") and screen.contains("Enter go on")
+}
+
 type Tenths = Int where 0 <= it <= 30
 type Step = keys(Text) | enter | fill_list | erase | wait(Tenths) | resize(u8, u8)
 
