@@ -1,8 +1,13 @@
 // Helpers for tests that play the game.
+import extra/term_ui as ui
 import ./cheapest
 import ./game { Game }
 import ./round { Round }
 import ./shorthand
+import ./view
+
+pub const backspace = "\x7f"
+pub const escape = "\x1b"
 
 pub fn current_round(playing: Game) -> Round {
   :shopping(current) = playing.phase else panic("no list is being shopped for")
@@ -13,4 +18,40 @@ pub fn current_round(playing: Game) -> Round {
 pub fn best_text(current: Round) -> Text {
   items = cheapest.cheapest_basket(current.list, current.shown().prices)
   shorthand.format(items else panic("the list can't be filled"))
+}
+
+// A game in the smallest window. A Session runs the view with no terminal.
+pub data Play { state: Game, session: ui.Session }
+
+pub fn Play.new(seed: u32, interval: Duration = 8s) -> Play {
+  Play { state: Game.new(seed, interval), session: ui.Session.new((80, 22)) }
+}
+
+pub fn Play.screen(edit self) -> Text {
+  @session.render((edit provider) => with ui.View = edit provider { view.show(edit @state) }).text()
+}
+
+pub fn Play.press(edit self, keys: Str) -> Text {
+  _ = @screen()
+  @session.send_keys(keys, uses_alt: false)
+  @screen()
+}
+
+pub fn Play.wait(edit self, time: Duration) -> Text {
+  for _ in 0..time.ms() / 100 {
+    _ = @screen()
+    @session.advance(100ms)
+  }
+
+  @screen()
+}
+
+// Starts the game, and buys the cheapest basket for each list before this one. The first is 0.
+pub fn Play.go_to_list(edit self, number: Int) -> Text {
+  for _ in 0..number {
+    _ = @press("\r")
+    _ = @press("{best_text(current_round(@state))}\r")
+  }
+
+  @press("\r")
 }

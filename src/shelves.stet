@@ -1,7 +1,7 @@
 // Draws the shelves: a row of labels for each product, and the coupon at the end of the last row.
 import extra/term_ui as ui
 import extra/tui { Frame, Style }
-import ./basket { Item }
+import ./basket { Item, is_from }
 import ./round { Board }
 import ./shop { Coupon, Label, Need, Product, money }
 import ./styles { accent, bad, badge, bold, good, muted, plain }
@@ -10,8 +10,11 @@ const heading_width = 17
 const card_width = 20
 const shelf_height = 3
 
-// `items` is the basket so far, with an item for each of the board's labels.
+// `items` is the basket so far. The labels before the change only decide the notes, so the
+// functions that draw aren't given them.
 pub fn show(list: [Need], board: Board, items: [Item]) {
+  proved require is_from(items, board.prices.labels)
+
   var products = items.map(item => item.label.product)
   products.dedup()
   ui.canvas(height: :fixed(products.size * shelf_height), (edit frame) => {
@@ -23,12 +26,13 @@ pub fn show(list: [Need], board: Board, items: [Item]) {
       var left = heading_width
       for at, item in items {
         if item.label.product != product { continue }
-        draw_item(edit frame, left, top, item, board.before.labels[at])
+        draw_item(edit frame, left, top, item, change_note(board.before.labels[at], item.label))
         left += card_width
       }
 
       if shelf == products.size - 1 {
-        draw_coupon(edit frame, left, top, board.prices.coupon, board.before.coupon)
+        coupon = board.prices.coupon
+        draw_coupon(edit frame, left, top, coupon, is_new: coupon != board.before.coupon)
       }
     }
   })
@@ -45,8 +49,7 @@ fn draw_heading(edit frame: Frame, top: Int, product: Product, need: read Need?,
   }
 }
 
-// `before` is what the label said before the last change.
-fn draw_item(edit frame: Frame, left: Int, top: Int, item: Item, before: Label) {
+fn draw_item(edit frame: Frame, left: Int, top: Int, item: Item, change: (Text, Style)?) {
   label = item.label
   draw_box(edit frame, left, top, card_width, if item.count > 0 { accent } else { muted })
   frame.put(left + 1, top, " {label.letter} ", badge(accent))
@@ -56,10 +59,11 @@ fn draw_item(edit frame: Frame, left: Int, top: Int, item: Item, before: Label) 
   frame.put(left + 12, top + 1, money(label.price).pad_start(6), bold)
   if item.count > 0 { frame.put(left + 1, top + 2, " ×{item.count} ", accent) }
 
-  (note, style) = change_note(before, label) else return
+  (note, style) = change else return
   frame.put(left + card_width - 4 - note.char_count(), top + 2, " {note} ", style)
 }
 
+// `before` is what the label said before the last change.
 fn change_note(before: Label, label: Label) -> (Text, Style)? {
   if label.size != before.size { return ("new size", styles.offer) }
   if label.price > before.price { return ("▲ {money(label.price - before.price)}", bad) }
@@ -68,10 +72,10 @@ fn change_note(before: Label, label: Label) -> (Text, Style)? {
   none
 }
 
-fn draw_coupon(edit frame: Frame, left: Int, top: Int, coupon: Coupon, before: Coupon) {
+fn draw_coupon(edit frame: Frame, left: Int, top: Int, coupon: Coupon, is_new: Bool) {
   border = Style { ..styles.coupon, bold: false }
   draw_box(edit frame, left, top, 2 * card_width, border)
-  title = if coupon == before { " COUPON " } else { " NEW COUPON " }
+  title = if is_new { " NEW COUPON " } else { " COUPON " }
   frame.put(left + 1, top, title, badge(styles.coupon))
   terms = "{money(coupon.discount)} off if you spend {money(coupon.minimum)}"
   frame.put(left + 2, top + 1, terms, bold)

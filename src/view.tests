@@ -1,35 +1,7 @@
-// A Session runs the view with no terminal.
-import ./player { best_text, current_round }
+import ./player { Play, backspace, best_text, current_round, escape }
 import ./shop
 
 const interval = 8s
-const backspace = "\x7f"
-const escape = "\x1b"
-
-type Play { state: Game, session: ui.Session }
-
-fn Play.new(seed: u32) -> Play {
-  Play { state: Game.new(seed, interval), session: ui.Session.new((columns, min_rows)) }
-}
-
-fn Play.screen(edit self) -> Text {
-  @session.render((edit provider) => with ui.View = edit provider { show(edit @state) }).text()
-}
-
-fn Play.press(edit self, keys: Str) -> Text {
-  _ = @screen()
-  @session.send_keys(keys, uses_alt: false)
-  @screen()
-}
-
-fn Play.wait(edit self, time: Duration) -> Text {
-  for _ in 0..time.ms() / beat.ms() {
-    _ = @screen()
-    @session.advance(beat)
-  }
-
-  @screen()
-}
 
 fn shelves_on(screen: Str) -> Text { screen.lines()[4..13].join("\n") }
 
@@ -120,12 +92,7 @@ test "the game waits while the window is too small to show the prices" {
 
 test "the longest list fits the smallest window" {
   var play = Play.new(1)
-  for _ in 0..3 {
-    _ = play.press("\r")
-    _ = play.press("{best_text(current_round(play.state))}\r")
-  }
-
-  screen = play.press("\r")
+  screen = play.go_to_list(3)
   expect screen.contains("╭ j ")
     and screen.contains("holds the prices")
     and not screen.contains("…")
@@ -134,13 +101,9 @@ test "the longest list fits the smallest window" {
 
 test "the longest receipt keeps its last rows in the smallest window" {
   var play = Play.new(42)
-  for _ in 0..3 {
-    _ = play.press("\r")
-    _ = play.press("{best_text(current_round(play.state))}\r")
-  }
-
+  _ = play.go_to_list(3)
   play.session.resize((columns, each(min_rows..=max_rows)))
-  screen = play.press("\r99a99b99c99d99e99f99g99h99i99j\r")
+  screen = play.press("99a99b99c99d99e99f99g99h99i99j\r")
   expect screen.count("TOTAL") == 2 and screen.count("Spare: ") == 2
   expect screen.contains("kg of pasta  ") and screen.contains("Enter go on")
 }
@@ -149,7 +112,7 @@ type Tenths = Int where 0 <= it <= 30
 type Step = keys(Text) | enter | fill_list | erase | wait(Tenths) | resize(u8, u8)
 
 test "nothing that a player does breaks the game" (seed: u32, steps: List<Step>) {
-  var play = Play { ..Play.new(seed), state: Game.new(seed, 1s) }
+  var play = Play.new(seed, 1s)
   for step in steps.first_items(30) {
     match step {
       :keys(text) => _ = play.press(text)
@@ -168,7 +131,7 @@ test "nothing that a player does breaks the game" (seed: u32, steps: List<Step>)
 }
 
 test "the countdowns fit at the slowest pace" {
-  var play = Play { ..Play.new(1), state: Game.new(1, 1h) }
+  var play = Play.new(1, 1h)
   expect play.press("\r").contains("21600s for this list")
   play.state.pass_time(5h)
   expect play.screen().contains("Last prices end in 3600s")

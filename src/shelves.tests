@@ -1,0 +1,65 @@
+// These tests read every letter, size, price and badge back from the screen.
+import ./basket { Count }
+import ./player { Play, current_round, escape }
+import ./reader { Card }
+
+type ListNumber = Int where 0 <= it <= 4
+
+fn check_note(was: Label, card: Card) {
+  rise = card.label.price - was.price
+  if card.label.size != was.size {
+    expect card.note == "new size"
+  } else if rise != 0 {
+    expect card.note.starts_with(if rise > 0 { "▲ " } else { "▼ " })
+    expect reader.cents(card.note.words().last() else "") == rise.abs()
+  } else {
+    has_ended = was.is_three_for_two and not card.label.is_three_for_two
+    expect card.note == if has_ended { "offer over" } else { "" }
+  }
+}
+
+test "every set of labels is drawn as it's charged, with what changed" (
+  seed: u32,
+  number: ListNumber,
+) {
+  var play = Play.new(seed, 100ms)
+  var seen = reader.shelves(play.go_to_list(number)), before = seen
+  for board in 0..6 {
+    current = current_round(play.state)
+    expect current.shown().number == board
+    expect seen.prices() == current.shown().prices and seen.list == current.list
+    expect seen.is_coupon_new == (seen.coupon != before.coupon)
+    for at, card in seen.cards { check_note(before.cards[at].label, card) }
+
+    before = seen
+    if board < 5 { seen = reader.shelves(play.wait(100ms)) }
+  }
+}
+
+test "the shelves count what's been typed, at the sizes that are held" (
+  seed: u32,
+  counts: [Count; 10],
+) {
+  var play = Play.new(seed, 100ms)
+  _ = play.go_to_list(3)
+  held = reader.shelves(play.wait(100ms))
+  for at, card in held.cards { _ = play.press("{counts[at]}{card.label.letter}") }
+
+  seen = reader.shelves(play.wait(200ms))
+  expect seen.prices() == held.prices() and seen.cards.map(card => card.count) == counts.map(n => n)
+  expect seen.cards.map(card => card.note) == held.cards.map(card => card.note)
+  for at, need in seen.list {
+    cards = seen.cards.filter(card => card.label.product == need.product)
+    expect seen.have[at] == cards.sum(card => card.count * card.label.size)
+  }
+
+  expect reader.shelves(play.press(escape)).cards.all(card => card.count == 0)
+}
+
+test "a product is ticked once the basket has enough of it, and not before" {
+  var play = Play.new(each(u32(0), 1, 2))
+  size = reader.shelves(play.press("\r")).cards[3].label.size
+  for packs in 1..=6 {
+    expect play.press("d").count("✓") == if packs * size >= 2000 { 1 } else { 0 }
+  }
+}
