@@ -61,3 +61,11 @@ pub fn all_baskets(prices: Prices, most: Int) -> List<List<Item>> {
 
   baskets
 }
+
+// Starts from 100, and takes off a point at a time until they cover what was overpaid, at half a
+// percent each.
+pub fn points(paid: Int, cheapest: Int) -> Int {
+  var lost = 0
+  while lost < 100 and lost * cheapest < 200 * (paid - cheapest) { lost += 1 }
+  100 - lost
+}

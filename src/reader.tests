@@ -84,3 +84,57 @@ fn card(product: Product, rows: [Text]) -> Card {
 }
 
 fn price(word: Str?) -> Int { cents(word else "") else panic("no price in {word else ""}") }
+
+// `saved` is what the three-for-two row below it takes off.
+pub data Purchase { letter: Char, count: Int, pack: Text, each: Int, amount: Int, saved: Int = 0 }
+
+// `shorthand` is what the title gives, if there is one. `counted` is the spend toward the coupon.
+pub data Slip {
+  shorthand: Text = "",
+  purchases: List<Purchase> = [],
+  counted: Int = 0,
+  minimum: Int = 0,
+  discount: Int = 0,
+  total: Int? = none,
+  spare: Text = "",
+}
+
+// Reads the player's receipt and the cheapest one, in a window of 80 columns.
+pub fn receipts(screen: Str) -> (Slip, Slip) {
+  rows = screen.lines()[4..21]
+  (slip(rows.map(row => columns(row, 1, 40))), slip(rows.map(row => columns(row, 40, 79))))
+}
+
+fn slip(rows: [Text]) -> Slip {
+  var found = Slip {}
+  for bordered in rows {
+    row = columns(bordered, 2, 37).replace("─", " ").trim()
+    last = row.words().last()
+    if row.is_empty() or row == "No sale" { continue }
+    if bordered.starts_with("╭") {
+      found.shorthand = (row.cut(':').1 else "").trim()
+    } else if found.total is not none {
+      found.spare = "{found.spare} {row}".trim()
+    } else if row.contains("TOTAL") {
+      found.total = price(last)
+    } else if row.starts_with("3 for 2") {
+      edit purchase = found.purchases.last() else panic("an offer with no item")
+      if not row.contains("skipped") { purchase.saved = -price(row[row.find('-') else 0..]) }
+    } else if row.cut('@') is (start, some(rest)) {
+      (term, some(pack)) = start.cut(' ') else panic("no pack in {row}")
+      found.purchases.push(Purchase {
+        letter: Char(term[term.size - 1]),
+        count: term[..term.size - 1].to_int() else panic("no count in {row}"),
+        pack: pack.trim(),
+        each: price(rest.words().first()),
+        amount: price(last),
+      })
+    } else {
+      amounts = row.words().filter_map(word => cents(word))
+      (found.counted, found.minimum) = (amounts[0], amounts[1])
+      if row.starts_with("Coupon: ") { found.discount = -amounts[2] }
+    }
+  }
+
+  found
+}
