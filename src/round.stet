@@ -157,10 +157,11 @@ spec fn is_fair(outcome: Outcome, list: [Need], items: [Item], prices: Prices) -
       }
     })
     and is_cheapest(outcome.cheapest, list, prices)
-    and (outcome.points == score.full_marks)
-      == (amount_due(paid.lines, prices.coupon)
-        == amount_due(outcome.cheapest.lines, prices.coupon))
+    and score.earns(outcome.points, due(paid), due(outcome.cheapest))
+    and (outcome.points == score.full_marks) == (due(paid) == due(outcome.cheapest))
 }
+
+spec fn due(receipt: Receipt) -> Int { amount_due(receipt.lines, receipt.coupon) }
 
 // The receipt is for a basket that fills the list, and no such basket can be rung up for less.
 spec fn is_cheapest(receipt: Receipt, list: [Need], prices: Prices) -> Bool {
@@ -175,4 +176,34 @@ spec fn is_cheapest(receipt: Receipt, list: [Need], prices: Prices) -> Bool {
         }
       }
     }
+}
+
+// Of two players who shop for one list at the same prices, the one who pays more never scores more.
+pub proof fn paying_more_never_scores_more(thrifty: Round, lavish: Round) {
+  require thrifty.list == lavish.list and thrifty.shown().prices == lavish.shown().prices
+
+  claim if thrifty.check_out() returns first and lavish.check_out() returns second {
+    if first.paid is some(less) and second.paid is some(more) and due(less) <= due(more) {
+      second.points <= first.points
+    }
+  }
+}
+
+// Nobody scores for a basket that costs half as much again as one that they could have typed.
+pub proof fn waste_never_scores(thrifty: Round, lavish: Round) {
+  require thrifty.list == lavish.list and thrifty.shown().prices == lavish.shown().prices
+
+  claim if thrifty.check_out() returns first and lavish.check_out() returns second {
+    if first.paid is some(less) and second.paid is some(more) and 2 * due(more) > 3 * due(less) {
+      second.points == 0
+    }
+  }
+}
+
+// Whoever types the cheapest basket is charged what the game said that it costs.
+pub proof fn the_cheapest_basket_costs_what_it_says(round: Round) {
+  claim if round.check_out() returns outcome
+      and accounts_for(outcome.cheapest.lines, round.reading().items) {
+    outcome.paid is some(paid) and due(paid) == due(outcome.cheapest) and outcome.points == 100
+  }
 }

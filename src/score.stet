@@ -7,9 +7,21 @@ pub const star_points = 80
 
 pub type Points = Int where 0 <= it <= full_marks
 
+// The rule, for claims. Each point that's lost covers half a percent of the cheapest total, and a
+// basket loses the fewest that cover what it overpaid, or else all of them.
+pub spec fn earns(score: Int, paid: Int, cheapest: Int) -> Bool {
+  (score == 0 or covers(100 - score, paid, cheapest))
+    and (score == 100 or not covers(99 - score, paid, cheapest))
+}
+
+spec fn covers(lost: Int, paid: Int, cheapest: Int) -> Bool {
+  lost * cheapest >= 200 * (paid - cheapest)
+}
+
 // Each 1% over the cheapest costs two points. The loss is rounded up, so that even a cent counts.
 pub fn points(paid: Int, cheapest: Int) -> Points {
   proved require 0 <= cheapest <= paid
+  claim earns(result, paid, cheapest)
   claim (result == full_marks) == (paid == cheapest)
 
   over = paid - cheapest
