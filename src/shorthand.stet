@@ -17,24 +17,95 @@ pub fn Mistake.message(self) -> Text {
 // a basket can be shown while it's half typed.
 pub data Reading { items: List<Item>, mistake: Mistake? }
 
+// The rules of the shorthand, for claims.
+spec fn is_digit(char: Char) -> Bool { char is '0'..='9' }
+
+spec fn is_gap(char: Char) -> Bool { char is ' ' | ',' | '+' }
+
+// The number that's written just before this position, if there is one.
+spec fn number_before(chars: [Char], at: Int) -> Int? {
+  claim if result is some(number) { number >= 0 }
+
+  if not (0 < at <= chars.size and is_digit(chars[at - 1])) { return none }
+  10 * (number_before(chars, at - 1) else 0) + Int(chars[at - 1]) - Int('0')
+}
+
+// The position of the label that a character names, in either case.
+spec fn label_named(char: Char, labels: [Label]) -> Int? {
+  if is_digit(char) or is_gap(char) { return none }
+  labels.find_where(label => label.letter == char.lower_ascii())
+}
+
+// How many packs of the label at `place` the characters before `end` ask for.
+spec fn packs_asked(chars: [Char], end: Int, labels: [Label], place: Int) -> Int {
+  claim result >= 0
+
+  if not 0 < end <= chars.size { return 0 }
+  is_named = label_named(chars[end - 1], labels) == place
+  packs_asked(chars, end - 1, labels, place)
+    + if is_named { number_before(chars, end - 1) else 1 } else { 0 }
+}
+
+spec fn is_allowed(chars: [Char], at: Int, labels: [Label]) -> Bool {
+  require 0 <= at < chars.size
+
+  if is_digit(chars[at]) { return (number_before(chars, at + 1) else 0) <= 99 }
+  if is_gap(chars[at]) { return number_before(chars, at) is none }
+  label_named(chars[at], labels) is some(place) and packs_asked(chars, at + 1, labels, place) <= 99
+}
+
+// Whether the characters have no mistake.
+pub spec fn is_basket(chars: [Char], labels: [Label]) -> Bool {
+  (every at in 0..chars.size { is_allowed(chars, at, labels) })
+    and number_before(chars, chars.size) is none
+}
+
+// Whether the items are just what the characters ask for.
+pub spec fn asks_for(chars: [Char], labels: [Label], items: [Item]) -> Bool {
+  is_from(items, labels) and every place in 0..labels.size {
+    items[place].count == packs_asked(chars, chars.size, labels, place)
+  }
+}
+
 pub fn parse(text: Str, labels: [Label]) -> Reading {
   claim is_from(result.items, labels)
+  claim (result.mistake is none) == is_basket(text.char_list(), labels)
+  claim if result.mistake is none { asks_for(text.char_list(), labels, result.items) }
 
   var items = labels.map(label => Item { label, count: 0 })
-  add_packs(edit items, text) catch mistake { return Reading { items, mistake } }
+  add_packs(edit items, text.char_list(), labels) catch mistake {
+    return Reading { items, mistake }
+  }
+
   Reading { items, mistake: none }
 }
 
-fn add_packs(edit items: [Item], text: Str) {
+fn add_packs(edit items: [Item], chars: [Char], labels: [Label]) {
+  proved require is_from(items, labels) and every item in items { item.count == 0 }
+  claim is_from(items, labels)
+  claim succeeds == is_basket(chars, labels)
+  claim if succeeds { asks_for(chars, labels, items) }
+
   var number: Count? = none
-  for char in text.chars {
+  for at, char in chars {
+    invariant is_from(items, labels)
+    invariant (number is none) == (number_before(chars, at) is none)
+    invariant (number else 0) == (number_before(chars, at) else 0)
+    invariant every before in 0..at { is_allowed(chars, before, labels) }
+    invariant every place in 0..labels.size {
+      items[place].count == packs_asked(chars, at, labels, place)
+    }
+
+    spec allowed = is_allowed(chars, at, labels)
+    prove if is_basket(chars, labels) { allowed }
     if char.to_digit(10) is some(digit) {
       number = Count.of(10 * (number else 0) + digit) else fail Mistake.too_many
     } else if char is ' ' | ',' | '+' {
       if number is not none { fail Mistake.count_without_letter }
     } else {
-      edit item = items.first_where(each => each.label.letter == char.lower_ascii())
+      place = labels.find_where(label => label.letter == char.lower_ascii())
         else fail Mistake.no_such_label(char)
+      edit item = items[place]
       item.count = Count.of(item.count + (number.take() else 1)) else fail Mistake.too_many
     }
   }

@@ -28,6 +28,12 @@ test "99 of a pack is the most, however it's written" {
   expect mistake_in(each("100a", "99a a", "99999999999999999999999a")) == :too_many
 }
 
+test "each mistake has its own message" {
+  expect Mistake.too_many.message() == "A basket holds at most 99 of a pack."
+  expect Mistake.no_such_label('z').message() == "There's no label \"z\"."
+  expect Mistake.count_without_letter.message().contains("right after the number")
+}
+
 test "what comes before a mistake is still counted" { expect counts("2a b 3") == [2, 1, 0] }
 
 test "every basket reads back from its shorthand" (amounts: [Count; 3]) {
