@@ -7,7 +7,7 @@ import ./dealer
 import ./register { Line, Receipt, accounts_for, amount_due, ring_up }
 import ./score { Points }
 import ./shop { Need, Prices }
-import ./shorthand { Mistake, Reading }
+import ./shorthand { Mistake, Reading, asks_for, is_basket }
 
 // A list's time runs out after this many sets of labels.
 pub const boards_per_round = 6
@@ -31,6 +31,9 @@ pub type Round {
     if @draft is some(draft) { draft.board == (old self).shown() }
   }
 
+  // Prices are held just while something is typed.
+  claim if @draft is some(draft) { not draft.text.is_empty() }
+
 // `paid` is none if time ran out with no basket that filled the list.
 pub data Outcome {
   list: List<Need>,
@@ -46,6 +49,8 @@ pub fn Outcome.has_star(self) -> Bool { @beat_the_change and @points >= score.st
 pub type Refusal = mistyped(Mistake) | still_needs(List<Need>)
 
 pub fn Round.new(take list: List<Need>, change_interval: Duration, take rng: Rng) -> Round {
+  claim result.list == old list and result.draft is none
+
   prices = dealer.new_prices(edit rng, list)
   Round { list, change_interval, live: Board { number: 0, prices, before: prices }, rng }
 }
@@ -67,7 +72,7 @@ pub fn Round.time_to_change(self) -> Duration { @change_interval * (@live.number
 pub fn Round.is_last_board(self) -> Bool { @live.number + 1 >= boards_per_round }
 
 pub fn Round.pass_time(edit self, time: Duration) {
-  claim @draft == old @draft
+  claim @draft == old @draft and @list == old @list
 
   @elapsed += time
   while @time_to_change() <= 0s and not @is_last_board() {
@@ -79,21 +84,41 @@ pub fn Round.pass_time(edit self, time: Duration) {
 
 pub fn Round.typed(self) -> Text { @draft?.text else "" }
 
+// The characters of the basket, for claims.
+pub spec fn Round.keys(self) -> [Char] {
+  if @draft is some(draft) { draft.text.char_list() } else { [] }
+}
+
 pub fn Round.type_char(edit self, char: Char) {
   claim @draft is not none
+  claim @keys() == (old self).keys() + [char]
+  claim identical(self, Round { ..old self, draft: @draft })
 
   @draft = Draft { text: "{@typed()}{char}", board: @shown() }
 }
 
 pub fn Round.delete_char(edit self) {
+  claim @keys() == (old self).keys()[..max((old self).keys().size - 1, 0)]
+  claim identical(self, Round { ..old self, draft: @draft })
+
   edit draft = @draft else return
   _ = draft.text.pop()
-  if draft.text.is_empty() { @start_over() }
+  if draft.text.is_empty() { @draft = none }
 }
 
-pub fn Round.start_over(edit self) { @draft = none }
+pub fn Round.start_over(edit self) {
+  claim identical(self, Round { ..old self, draft: none })
 
-pub fn Round.reading(self) -> Reading { shorthand.parse(@typed(), @shown().prices.labels) }
+  @draft = none
+}
+
+pub fn Round.reading(self) -> Reading {
+  claim is_from(result.items, @shown().prices.labels)
+  claim (result.mistake is none) == is_basket(@keys(), @shown().prices.labels)
+  claim if result.mistake is none { asks_for(@keys(), @shown().prices.labels, result.items) }
+
+  shorthand.parse(@typed(), @shown().prices.labels)
+}
 
 // Charges for the typed basket and scores it, or fails with a Refusal.
 pub fn Round.check_out(self) -> Outcome {
