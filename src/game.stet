@@ -1,8 +1,8 @@
 // A whole game: five shopping lists, each followed by its receipt.
 import random
 import ./dealer
-import ./round { Outcome, Refusal, Round }
-import ./shop { Need }
+import ./round { Outcome, Refusal, Round, can_buy, settles }
+import ./shop { Need, Prices }
 
 // How many products each list has.
 pub const list_sizes: List<Size> = [2, 2, 2, 3, 3]
@@ -26,16 +26,61 @@ pub type Game {
   pub readonly refusal: Refusal? = none,
   pause_left: Duration = 0s,
 }
+  // There's one outcome for each list, and the receipt on the screen is the one that was scored.
+  claim match @phase {
+    :welcome => @outcomes.is_empty()
+    :shopping(_) => @outcomes.size < list_sizes.size
+    :receipt(outcome) => @outcomes.size <= list_sizes.size and @outcomes.last() == outcome
+    :finished => @outcomes.size == list_sizes.size
+  }
+
+  // Until the next game, nothing takes back or changes an outcome.
+  claim every method {
+    old @phase is :finished or (old @outcomes).is_prefix_of(@outcomes)
+  }
 
 pub type Edit = add(Char) | delete | start_over
 
 pub fn Game.new(seed: u32, change_interval: Duration) -> Game { Game { seed, change_interval } }
 
-pub fn Game.score(self) -> Int { @outcomes.sum(outcome => outcome.points) }
+pub fn Game.score(self) -> Int {
+  claim result == points_of(@outcomes)
+  claim 0 <= result <= 500
+
+  @outcomes.sum(outcome => outcome.points)
+}
+
+spec fn points_of(outcomes: [Outcome]) -> Int { outcomes.sum(outcome => outcome.points) }
+
+// Whether the round's outcome has been added to the earlier ones, and is on the screen. With
+// nothing typed, no prices are held, and the labels may have changed in the round's last moment.
+spec fn has_scored(game: Game, earlier: [Outcome], played: Round) -> Bool {
+  game.phase is :receipt(outcome)
+    and game.outcomes == earlier + [outcome]
+    and points_of(game.outcomes) == points_of(earlier) + outcome.points
+    and if played.draft is some(draft) {
+      settles(outcome, played.list, played.keys(), draft.board.prices)
+    } else {
+      any prices: Prices { settles(outcome, played.list, [], prices) }
+    }
+}
 
 pub fn Game.stars(self) -> Size { @outcomes.count(outcome => outcome.has_star()) }
 
 pub fn Game.pass_time(edit self, time: Duration) {
+  claim if old @phase is :shopping(before) {
+    if before.elapsed + time >= before.change_interval * round.boards_per_round {
+      has_scored(self, old @outcomes, before)
+    } else {
+      @outcomes == old @outcomes
+        and @phase is :shopping(after)
+        and after.list == before.list
+        and after.draft == before.draft
+    }
+  } else {
+    @outcomes == old @outcomes and identical(@phase, old @phase)
+  }
+
   @pause_left -= time
   if edit @phase is :shopping(current) {
     current.pass_time(time)
@@ -47,6 +92,18 @@ pub fn Game.pass_time(edit self, time: Duration) {
 }
 
 pub fn Game.edit_basket(edit self, change: Edit) {
+  claim @outcomes == old @outcomes
+  claim if old @phase is :shopping(before) {
+    @phase is :shopping(after)
+      and after.keys() == edited(before.keys(), change)
+      and after.list == before.list
+      and after.live == before.live
+      and after.elapsed == before.elapsed
+      and if after.draft is some(draft) { draft.board == before.shown() } else { true }
+  } else {
+    identical(@phase, old @phase)
+  }
+
   @refusal = none
   if edit @phase is :shopping(current) {
     match change {
@@ -57,8 +114,27 @@ pub fn Game.edit_basket(edit self, change: Edit) {
   }
 }
 
+spec fn edited(keys: [Char], change: Edit) -> [Char] {
+  match change {
+    :add(char) => keys + [char]
+    :delete => keys[..max(keys.size - 1, 0)]
+    :start_over => []
+  }
+}
+
 // Rings up the basket, or goes on to the next screen.
 pub fn Game.confirm(edit self) {
+  claim if old @phase is :shopping(before) {
+    if can_buy(before.list, before.keys(), before.shown().prices) {
+      has_scored(self, old @outcomes, before)
+    } else {
+      @outcomes == old @outcomes and identical(@phase, old @phase) and @refusal is not none
+    }
+  } else {
+    @outcomes == (if old @phase is :finished { [] } else { old @outcomes })
+      and if @phase is :shopping(next) { next.draft is none } else { true }
+  }
+
   match @phase {
     :welcome => @start_round()
     :shopping(current) => {
@@ -81,6 +157,8 @@ pub fn Game.confirm(edit self) {
 
 // Each list has its own generator, so a seed gives the same shop however quickly it's played.
 fn Game.start_round(edit self) {
+  proved require @outcomes.size < list_sizes.size
+
   number = @outcomes.size
   var rng = random.stream(@seed, number)
   list = if number == 0 { copy first_list } else { dealer.new_list(edit rng, list_sizes[number]) }
@@ -88,6 +166,8 @@ fn Game.start_round(edit self) {
 }
 
 fn Game.finish_round(edit self, take outcome: Outcome) {
+  proved require @phase is :shopping(_)
+
   @refusal = none
   @outcomes.push(outcome)
   @phase = :receipt(outcome)

@@ -73,6 +73,7 @@ pub fn Round.is_last_board(self) -> Bool { @live.number + 1 >= boards_per_round 
 
 pub fn Round.pass_time(edit self, time: Duration) {
   claim @draft == old @draft and @list == old @list
+  claim @elapsed == old @elapsed + time and @change_interval == old @change_interval
 
   @elapsed += time
   while @time_to_change() <= 0s and not @is_last_board() {
@@ -124,6 +125,8 @@ pub fn Round.reading(self) -> Reading {
 pub fn Round.check_out(self) -> Outcome {
   claim succeeds == (@reading().mistake is none and fills(@list, @reading().items))
   claim if succeeds { is_fair(result, @list, @reading().items, @shown().prices) }
+  claim succeeds == can_buy(@list, @keys(), @shown().prices)
+  claim if succeeds { settles(result, @list, @keys(), @shown().prices) }
 
   reading = @reading()
   if reading.mistake is some(mistake) { fail Refusal.mistyped(mistake) }
@@ -150,6 +153,7 @@ pub fn Round.time_out(self) -> Outcome {
   }
 
   claim is_cheapest(result.cheapest, @list, @shown().prices)
+  claim settles(result, @list, @keys(), @shown().prices)
 
   @check_out() catch _refusal {
     Outcome {
@@ -168,6 +172,24 @@ fn Round.cheapest_receipt(self) -> Receipt {
   prices = @shown().prices
   items = cheapest_basket(@list, prices) else panic("the shop stocks everything on the list")
   ring_up(items, prices.coupon)
+}
+
+// Whether these characters are a basket that fills the list.
+pub spec fn can_buy(list: [Need], keys: [Char], prices: Prices) -> Bool {
+  is_basket(keys, prices.labels)
+    and any items: List<Item> { asks_for(keys, prices.labels, items) and fills(list, items) }
+}
+
+// Whether this is the right outcome for a player who typed these characters at these prices.
+pub spec fn settles(outcome: Outcome, list: [Need], keys: [Char], prices: Prices) -> Bool {
+  outcome.list == list
+    and if can_buy(list, keys, prices) {
+      any items: List<Item> {
+        asks_for(keys, prices.labels, items) and is_fair(outcome, list, items, prices)
+      }
+    } else {
+      outcome.paid is none and outcome.points == 0 and is_cheapest(outcome.cheapest, list, prices)
+    }
 }
 
 // The items are charged at these prices, and scored against the cheapest basket at the same ones.
