@@ -1,10 +1,13 @@
 // Makes up shopping lists and the prices for them, and changes the prices.
 import random { Rng }
 import ./cheapest { cheapest_plain_total }
-import ./shop { Amount, Cents, Coupon, Label, Need, Prices, Product }
+import ./shop { Amount, Cents, Coupon, Label, Need, Prices, Product, is_lettered }
 
 const labels_per_shelf = 3
 const max_offers = 3
+
+// The smallest window has room for this many shelves, besides the mints.
+pub const max_products = 3
 
 // `price` is the usual price of the `typical` size, and `wanted` is what a list may ask for. Each
 // label on a shelf takes its size from its own row of `sizes`, so no two show the same pack.
@@ -28,6 +31,8 @@ fn stocked(typical: Amount, price: Cents, wanted: [Amount], sizes: [List<Amount>
 
 // Returns a list of this many different products.
 pub fn new_list(edit rng: Rng, size: Size) -> List<Need> {
+  claim result.size <= size
+
   products = Product.all.filter(product => not stock(product).wanted.is_empty())
   rng.sample(products, size).map(product => {
     Need { product, amount: pick(edit rng, stock(product).wanted) }
@@ -37,9 +42,16 @@ pub fn new_list(edit rng: Rng, size: Size) -> List<Need> {
 // Returns a shelf for each product on the list, and then one of mints, which are only good for
 // reaching the coupon.
 pub fn new_prices(edit rng: Rng, list: [Need]) -> Prices {
+  proved require list.size <= max_products
+  claim is_lettered(result.labels)
+
   var labels = List<Label>()
-  for product in list.map(need => need.product) + [Product.mints] {
-    for sizes in stock(product).sizes {
+  for shelf, product in list.map(need => need.product) + [Product.mints] {
+    invariant is_lettered(labels) and labels.size <= labels_per_shelf * shelf
+
+    for place, sizes in stock(product).sizes {
+      invariant is_lettered(labels) and labels.size <= labels_per_shelf * shelf + place
+
       size = pick(edit rng, sizes)
       letter = Char(u8('a' + labels.size))
       labels.push(Label { letter, product, size, price: new_price(edit rng, product, size) })
@@ -53,6 +65,8 @@ pub fn new_prices(edit rng: Rng, list: [Need]) -> Prices {
 // Changes a pack's size, another's price and one special offer. The rest stay, so that what the
 // player has worked out isn't all lost.
 pub fn change_prices(edit rng: Rng, list: [Need], edit prices: Prices) {
+  claim if is_lettered(old prices.labels) { is_lettered(prices.labels) }
+
   [resized, repriced] = rng.sample(List.filled_by(prices.labels.size - 1, at => at), 2)
     else panic("a shelf has more than one label")
   resize(edit rng, edit prices.labels[resized], resized % labels_per_shelf)

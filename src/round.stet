@@ -6,7 +6,7 @@ import ./cheapest { cheapest_basket }
 import ./dealer
 import ./register { Line, Receipt, accounts_for, amount_due, ring_up }
 import ./score { Points }
-import ./shop { Need, Prices }
+import ./shop { Need, Prices, is_lettered }
 import ./shorthand { Mistake, Reading, asks_for, is_basket }
 
 // A list's time runs out after this many sets of labels.
@@ -31,6 +31,10 @@ pub type Round {
     if @draft is some(draft) { draft.board == (old self).shown() }
   }
 
+  // Every label that's shown has its own letter.
+  claim is_lettered(@live.prices.labels)
+  claim if @draft is some(draft) { is_lettered(draft.board.prices.labels) }
+
   // Prices are held just while something is typed.
   claim if @draft is some(draft) { not draft.text.is_empty() }
 
@@ -49,6 +53,7 @@ pub fn Outcome.has_star(self) -> Bool { @beat_the_change and @points >= score.st
 pub type Refusal = mistyped(Mistake) | still_needs(List<Need>)
 
 pub fn Round.new(take list: List<Need>, change_interval: Duration, take rng: Rng) -> Round {
+  proved require list.size <= dealer.max_products
   claim result.list == old list and result.draft is none
 
   prices = dealer.new_prices(edit rng, list)

@@ -38,6 +38,11 @@ pub fn Coupon.discount_at(self, spend: Int) -> Cents {
 // Everything that the shop shows between one change and the next.
 pub data Prices { labels: List<Label>, coupon: Coupon }
 
+// Whether the labels are lettered a, b, c and so on, so that no two can be mistaken for each other.
+pub spec fn is_lettered(labels: [Label]) -> Bool {
+  labels.size <= 26 and every at in 0..labels.size { Int(labels[at].letter) == Int('a') + at }
+}
+
 // One entry on a shopping list.
 pub data Need { product: Product, amount: Amount }
 

@@ -1,7 +1,7 @@
 // The shorthand for a basket. A label's letter takes one of its pack, and a number just before the
 // letter takes that many. So "2a d", "2ad" and "a, a, D" are all the same basket.
 import ./basket { Count, Item, is_from, max_count }
-import ./shop { Label }
+import ./shop { Label, is_lettered }
 
 pub type Mistake = no_such_label(Char) | count_without_letter | too_many
 
@@ -65,6 +65,13 @@ pub spec fn asks_for(chars: [Char], labels: [Label], items: [Item]) -> Bool {
   is_from(items, labels) and every place in 0..labels.size {
     items[place].count == packs_asked(chars, chars.size, labels, place)
   }
+}
+
+// On the shop's shelves, a label's letter takes that label's pack and no other.
+pub proof fn a_letter_names_its_label(labels: [Label], place: Int) {
+  require is_lettered(labels) and 0 <= place < labels.size
+
+  claim label_named(labels[place].letter, labels) == place
 }
 
 pub fn parse(text: Str, labels: [Label]) -> Reading {
