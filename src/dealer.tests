@@ -19,11 +19,27 @@ test "a shop stays playable however often it changes" (seed: u32, size: ListSize
     expect labels.count(label => label.is_three_for_two) == size
     expect labels.count(label => before.labels.any(was => is_repriced(was, label))) == 2
     expect labels.map(label => label.size) != before.labels.map(label => label.size)
+    expect labels.last()?.product == Product.mints and labels.last() == before.labels.last()
+
+    // One three-for-two moves or a coupon is drawn, but not both.
+    moved = offered(prices).count(letter => not offered(before).has(letter))
+    expect moved == 0 or (moved == 1 and prices.coupon == before.coupon)
   }
 }
 
 fn is_repriced(before: Label, after: Label) -> Bool {
   before.letter == after.letter and before.price != after.price
+}
+
+fn offered(prices: Prices) -> List<Char> {
+  prices.labels.filter(label => label.is_three_for_two).map(label => label.letter)
+}
+
+test "any one label can fill any need for its product" {
+  goods = stock(each(Product.all))
+  expect goods.sizes.all(sizes => {
+    sizes.all(size => goods.wanted.all(amount => size * basket.max_count >= amount))
+  })
 }
 
 test "no one habit finds the cheapest basket" {

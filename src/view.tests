@@ -1,4 +1,5 @@
 import ./player { Play, backspace, best_text, current_round, escape }
+import ./reader
 import ./shop
 
 const interval = 8s
@@ -45,6 +46,66 @@ test "the screen says what's wrong with a basket" {
   expect play.press("\r").contains("Put a label's letter right after the number")
   expect play.press("c").contains("×2")
   expect play.press("q").contains("There's no label \"q\".") and not play.session.has_quit()
+}
+
+type Key = a | capital_d | two | zero | space | accent | q | erase | esc | ctrl_u | paste | arrow
+
+table Key.bytes(self) -> Str {
+  :a         => "a"
+  :capital_d => "D"
+  :two       => "2"
+  :zero      => "0"
+  :space     => " "
+  :accent    => "é"
+  :q         => "q"
+  :erase     => backspace
+  :esc       => escape
+  :ctrl_u    => "\x15"
+  :paste     => "\x1b[200~3b\r\x1b[201~"
+  :arrow     => "\x1b[D"
+}
+
+test "the basket holds just what was typed, and the screen shows it" (keys: List<Key>) {
+  var play = Play.new(1), typed = ""
+  _ = play.press("\r")
+  for key in keys.first_items(30) {
+    match key {
+      :erase => _ = typed.pop()
+      :esc | :ctrl_u => typed.clear()
+      :paste | :arrow => {}
+      else => typed.add(key.bytes())
+    }
+
+    line = reader.columns(play.press(key.bytes()).lines()[15], 3, 77)
+    expect current_round(play.state).typed() == typed and not play.session.has_quit()
+    expect line.trim_end() == typed.trim_end() or (typed == "" and line.contains("2a d means"))
+  }
+}
+
+test "q quits from the rules, a receipt and the results" {
+  var play = Play.new(1)
+  screen = each("Enter start", "Enter go on", "Enter play again")
+  while not play.screen().contains(screen) {
+    if play.state.phase is :shopping(current) { _ = play.press(best_text(current)) }
+    _ = play.press("\r")
+  }
+
+  _ = play.press("q")
+  expect play.session.has_quit()
+}
+
+test "the clock doesn't catch up after the game is suspended" {
+  var play = Play.new(1)
+  before = shelves_on(play.press("\r"))
+  play.session.advance(10 * interval)
+  expect shelves_on(play.screen()) == before and current_round(play.state).elapsed == beat
+}
+
+test "a larger window shows the same shelves in its middle" {
+  var play = Play.new(1)
+  before = shelves_on(play.press("\r"))
+  play.session.resize((columns + 40, 60))
+  expect shelves_on(play.screen()) == before.lines().map(row => " ".repeat(20) + row).join("\n")
 }
 
 test "the end of a long line stays in sight" {
