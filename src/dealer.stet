@@ -49,9 +49,7 @@ pub fn new_prices(edit rng: Rng, list: [Need]) -> Prices {
   for shelf, product in list.map(need => need.product) + [Product.mints] {
     invariant is_lettered(labels) and labels.size <= labels_per_shelf * shelf
 
-    for place, sizes in stock(product).sizes {
-      invariant is_lettered(labels) and labels.size <= labels_per_shelf * shelf + place
-
+    for sizes in stock(product).sizes {
       size = pick(edit rng, sizes)
       letter = Char(u8('a' + labels.size))
       labels.push(Label { letter, product, size, price: new_price(edit rng, product, size) })

@@ -239,6 +239,11 @@ pub proof fn paying_more_never_scores_more(thrifty: Round, lavish: Round) {
       second.points <= first.points
     }
   }
+
+  // Both are measured against the same total, even if their cheapest baskets differ.
+  prove if thrifty.check_out() returns first and lavish.check_out() returns second {
+    due(first.cheapest) == due(second.cheapest) and due(first.cheapest) >= 0
+  }
 }
 
 // Nobody scores for a basket that costs half as much again as one that they could have typed.

@@ -95,7 +95,6 @@ fn add_packs(edit items: [Item], chars: [Char], labels: [Label]) {
 
   var number: Count? = none
   for at, char in chars {
-    invariant is_from(items, labels)
     invariant (number is none) == (number_before(chars, at) is none)
     invariant (number else 0) == (number_before(chars, at) else 0)
     invariant every before in 0..at { is_allowed(chars, before, labels) }
@@ -103,8 +102,6 @@ fn add_packs(edit items: [Item], chars: [Char], labels: [Label]) {
       items[place].count == packs_asked(chars, at, labels, place)
     }
 
-    spec allowed = is_allowed(chars, at, labels)
-    prove if is_basket(chars, labels) { allowed }
     if char.to_digit(10) is some(digit) {
       number = Count.of(10 * (number else 0) + digit) else fail Mistake.too_many
     } else if char is ' ' | ',' | '+' {
