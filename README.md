@@ -16,11 +16,20 @@ A shopping arithmetic race for the terminal. Type the cheapest basket that fills
 
 ## What's proved
 For any shelves, list and basket:
-- The register charges for each pack of a basket once, either in a 3 for 2 or toward the coupon, and no other division of them costs less. A total is never negative.
-- The cheapest basket fills the list, and no basket that fills it rings up for a cent less.
-- The prices held at a basket's first character stay the same until it's emptied. The basket is charged at them, and compared with the cheapest basket at them.
-- The register accepts a basket just when its shorthand has no mistake and it fills the list. Any other scores 0 when time runs out.
-- A basket gets 100 points just when it costs the same as the cheapest, and paying more never scores more.
+- **Typing.** A character goes on the end of the basket, deleting takes off just the last one, and starting over empties it.
+- **The shorthand.** Each letter takes the number just before it, or else one, of its own label's pack, and no two labels share a letter. A text is mistyped just when it has a character that's no letter on the shelves, digit, space, comma or plus, a number without its letter, or over 99 of a pack.
+- **Held prices.** The prices held at a basket's first character stay the same until it's emptied. The basket is charged at them, and compared with the cheapest basket at them.
+- **The register** accepts a basket just when it isn't mistyped and it fills the list. Any other scores 0 when time runs out. It charges for each typed pack once, either in a 3 for 2 or toward the coupon, and no other division of them costs less. A total is never negative.
+- **The cheapest basket** fills the list, and no basket that fills it rings up for a cent less. A basket with the same packs is charged the same total.
+- **Points.** A basket loses a point for each half a percent, or part of one, that it costs over the cheapest, down to 0. So it gets 100 just when it costs the same as the cheapest. For one list at the same prices, paying more never scores more.
+- **The game's score** is the sum of its lists' points. A list's outcome is added once, when its basket is rung up or its time runs out, and stays until the next game.
+
+## Where the proofs stop
+They start from an edit, an Enter or an amount of time that's given to the game, and end at the receipts and points that it holds. They cover neither the keyboard nor what's drawn, and they don't rule out a panic. That the shop can fill the list is checked at run time, whenever the cheapest basket is worked out.
 
 ## What's only tested
-Reading the shorthand, making up and changing the prices, the clock, the stars, the game's total score, the keys and all that's drawn, including that a printed receipt adds up. The register and the cheapest basket are also compared with a slow, plain model of the rules. That the shop can fill the list is checked each time that it's priced.
+- **All that's drawn.** Tests read each label's letter, size, price and badge, and the coupon, back from the screen after every change. They play whole games, and check each receipt row, score and cell of the results against the labels that were on the screen at the first character. The longest receipts are tried in the smallest window.
+- Which key makes which edit, which mistake is named, and that the cheapest basket's printed shorthand reads back as that basket.
+- Making up and changing the prices, the clock and its pauses, the stars, the ranks and the options.
+
+The register, the cheapest basket and the points are also compared with a slow, plain model of the rules.
