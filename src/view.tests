@@ -39,6 +39,15 @@ test "the first character holds the shelves, until the basket is emptied" {
   expect shelves_on(play.press(each(backspace, escape, "\x15"))) != held
 }
 
+test "a character that's typed while the game is held up holds the shelves that were drawn" {
+  var play = Play.new(1)
+  _ = play.press("\r")
+  drawn = shelves_on(play.wait(interval - beat))
+  play.session.send_keys("2")
+  play.session.advance(3 * beat)
+  expect shelves_on(play.screen()) == drawn
+}
+
 test "the screen says what's wrong with a basket" {
   var play = Play.new(1)
   expect play.press("\r\r").contains("You still need 14 eggs and 2 kg of rice.")
