@@ -48,6 +48,33 @@ test "a character that's typed while the game is held up holds the shelves that 
   expect shelves_on(play.screen()) == drawn
 }
 
+type Beats = Int where 0 <= it <= 2
+type LongGap = Int where 151 <= it <= 5000
+
+// After some beats that are on time, nothing is drawn for `ms`, and the player may type meanwhile.
+data HoldUp { beats: Beats, ms: LongGap, is_typing: Bool }
+
+test "no hold-up changes the labels, or takes any of the player's time" (
+  seed: u32,
+  hold_ups: [HoldUp; 3],
+) {
+  // The labels change at every second beat, so that many hold-ups come just before a change.
+  var play = Play.new(seed, 2 * beat)
+  _ = play.press("\r")
+  for hold_up in hold_ups {
+    _ = play.press(escape)
+    drawn = reader.shelves(play.wait(beat * hold_up.beats)).prices()
+    time_left = current_round(play.state).time_left()
+    if hold_up.is_typing { play.session.send_keys("2") }
+    play.session.advance(1ms * hold_up.ms)
+    expect reader.shelves(play.screen()).prices() == drawn
+    expect current_round(play.state).time_left() == time_left
+  }
+
+  // The clock goes on afterward.
+  expect play.wait(12 * beat).contains("Time's up!")
+}
+
 test "the screen says what's wrong with a basket" {
   var play = Play.new(1)
   expect play.press("\r\r").contains("You still need 14 eggs and 2 kg of rice.")
