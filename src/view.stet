@@ -1,4 +1,5 @@
 // Chooses the screen, and says what each key does.
+import bytes { encode_to, try_decode }
 import extra/term_ui as ui
 import ./game { Game, list_sizes }
 import ./receipt_screen
@@ -6,9 +7,11 @@ import ./shopping_screen
 import ./styles { accent, badge, muted }
 import ./summary_screens
 
-// The game's clock moves on by this much at each beat. It doesn't catch up on missed beats, so the
-// labels never change unseen, and Ctrl-Z pauses it.
+// The game's clock moves on by this much at each beat.
 const beat = 100ms
+
+// A longer gap between two beats means that the game was held up.
+const longest_gap = 150ms
 
 const columns = 80
 const min_rows = 22
@@ -24,7 +27,19 @@ pub fn show(edit state: Game) {
 
     ui.row(padding: ((width - columns) / 2, 0), () => page(state, min(height, max_rows)))
     handle_keys(edit state)
-    if ui.every("beat", beat) { state.pass_time(beat) }
+    keep_time(edit state)
+  })
+}
+
+// A beat that was held up doesn't count, and missed ones aren't made up. It's handled before the
+// keys that were typed meanwhile, so it could charge them at labels that had never been drawn.
+fn keep_time(edit state: Game) {
+  now = ui.elapsed()
+  ui.with_state("clock", "", now, try_decode<Duration>, encode_to<Duration>, (edit last_beat) => {
+    if ui.every("beat", beat) {
+      if now - last_beat <= longest_gap { state.pass_time(beat) }
+      last_beat = now
+    }
   })
 }
 

@@ -134,7 +134,7 @@ test "the clock doesn't catch up after the game is suspended" {
   var play = Play.new(1)
   before = shelves_on(play.press("\r"))
   play.session.advance(10 * interval)
-  expect shelves_on(play.screen()) == before and current_round(play.state).elapsed == beat
+  expect shelves_on(play.screen()) == before and current_round(play.state).elapsed == 0s
 }
 
 test "a larger window shows the same shelves in its middle" {
