@@ -84,6 +84,12 @@ test "the screen says what's wrong with a basket" {
   expect play.press("q").contains("There's no label \"q\".") and not play.session.has_quit()
 }
 
+test "a space after a number is pointed out at once, and again when time runs out" {
+  var play = Play.new(1, beat)
+  expect play.press("\rc f 2 a").contains("Put a label's letter right after the number")
+  expect play.wait(6 * beat).contains("Put a label's letter right after the number")
+}
+
 type Key = a | capital_d | two | zero | space | accent | q | erase | esc | ctrl_u | paste | arrow
 
 table Key.bytes(self) -> Str {
