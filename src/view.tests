@@ -124,6 +124,33 @@ test "the basket holds just what was typed, and the screen shows it" (keys: List
   }
 }
 
+fn notice_on(screen: Str) -> Text { screen.lines()[17].trim() }
+
+// Returns what Enter would say is mistyped, after these further keys.
+fn mistake_at_enter(play: Play, keys: Str) -> Text? {
+  var twin = copy play
+  screen = twin.press("{keys}\r")
+  if twin.state.refusal is some(:mistyped(_)) { notice_on(screen) } else { none }
+}
+
+test "every mistake is named once no letter can mend it, and when time runs out" (keys: List<Key>) {
+  var play = Play.new(1, beat)
+  _ = play.press("\r")
+  for key in keys.first_items(10) {
+    notice = notice_on(play.press(key.bytes()))
+    if mistake_at_enter(play, "g") is none {
+      expect notice.contains("Prices held") or notice.contains("holds the prices")
+    } else {
+      expect notice == mistake_at_enter(play, "")
+    }
+  }
+
+  mistake = mistake_at_enter(play, "")
+  reason = play.wait(6 * beat).lines()[3]
+  expect reason.contains("mistyped") == (mistake is not none)
+  if mistake is some(message) { expect reason.ends_with(message) }
+}
+
 test "q quits from the rules, a receipt and the results" {
   var play = Play.new(1)
   screen = each("Enter start", "Enter go on", "Enter play again")
