@@ -16,11 +16,11 @@
 - The first list is always fourteen eggs and two kilos of rice. The first three lists have two products, and the last two have three.
 - A change gives one pack a new size and price, and another a new price. It also moves a three-for-two or draws a new coupon. The mints never change.
 - While a basket is being typed, the screen goes on showing the prices that it holds. Any character starts a basket, even a space, and deleting all of it lets the prices go.
-- A basket that's mistyped or doesn't fill the list is refused with the reason, and can be mended. The clock keeps running.
+- A basket that's mistyped or doesn't fill the list is refused with the reason, and can be mended. The clock keeps running. A mistake is named as soon as it's typed, unless it's a number that's still waiting for its letter.
 - A basket holds at most 99 of each pack, and so does the cheapest one.
 - The running total isn't shown, since working it out is the game.
 - Lost points are rounded up, so a cent over scores 99. Half as much again as the cheapest scores 0.
-- When time runs out, a typed basket that fills the list is rung up, with no star. Enter is then ignored for a second and a half, so that a late one doesn't dismiss the receipt.
+- When time runs out, a typed basket that fills the list is rung up, with no star. A mistyped one scores 0, and the receipt names its mistake. Enter is then ignored for a second and a half, so that a late one doesn't dismiss the receipt.
 - A receipt that's too long for the window is drawn without its border and title, so that it keeps every row.
 - The clock stops while the game is suspended, while a busy machine holds it up, and while its window is too small. In a window that's too small, the game's keys do nothing, even q, and Ctrl-C quits.
 - Pasted text is ignored. The q key quits from the rules, a receipt or the results.

@@ -29,7 +29,8 @@ pub fn show(outcome: Outcome) {
 fn verdict(outcome: Outcome) {
   paid = outcome.paid else {
     ui.label("Time's up! 0 points", style: bad)
-    return ui.label("There was no basket that filled the list.", style: muted)
+    reason = outcome.mistake.map(mistake => "Basket mistyped. {mistake.message()}")
+    return ui.label(reason else "There was no basket that filled the list.", style: muted)
   }
 
   over = paid.total() - outcome.cheapest.total()

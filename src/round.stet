@@ -38,10 +38,12 @@ pub type Round {
   // Prices are held just while something is typed.
   claim if @draft is some(draft) { not draft.text.is_empty() }
 
-// `paid` is none if time ran out with no basket that filled the list.
+// `paid` is none if time ran out with no basket that the register would take. If that's because it
+// was mistyped, `mistake` says how.
 pub data Outcome {
   list: List<Need>,
   paid: Receipt?,
+  mistake: Mistake? = none,
   cheapest: Receipt,
   points: Points,
   beat_the_change: Bool,
@@ -130,6 +132,7 @@ pub fn Round.reading(self) -> Reading {
 pub fn Round.check_out(self) -> Outcome {
   claim succeeds == (@reading().mistake is none and fills(@list, @reading().items))
   claim if succeeds { is_fair(result, @list, @reading().items, @shown().prices) }
+  claim if succeeds { result.mistake is none }
   claim succeeds == can_buy(@list, @keys(), @shown().prices)
   claim if succeeds { settles(result, @list, @keys(), @shown().prices) }
 
@@ -157,6 +160,7 @@ pub fn Round.time_out(self) -> Outcome {
     result.paid is none and result.points == 0
   }
 
+  claim result.mistake == @reading().mistake
   claim is_cheapest(result.cheapest, @list, @shown().prices)
   claim settles(result, @list, @keys(), @shown().prices)
 
@@ -164,6 +168,7 @@ pub fn Round.time_out(self) -> Outcome {
     Outcome {
       list: @list,
       paid: none,
+      mistake: @reading().mistake,
       cheapest: @cheapest_receipt(),
       points: 0,
       beat_the_change: false,

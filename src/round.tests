@@ -64,7 +64,7 @@ test "a basket that's mistyped or too small is refused" {
   round.type_text("2c")
   expect round.refusal() == :still_needs([shopping[1]])
   round.type_text(" 2f 3")
-  expect round.refusal() == :mistyped(:count_without_letter)
+  expect round.refusal() == :mistyped(:unfinished)
 }
 
 test "when time runs out, only a basket that fills the list scores, and without a star" {

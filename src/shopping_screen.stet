@@ -17,10 +17,10 @@ pub fn show(current: Round, refusal: Refusal?) {
     ui.column(() => {
       ui.panel("Basket", padding: (1, 0), () => typed_line(current.typed()))
 
-      // A number without its letter is only a mistake once Enter is pressed.
+      // A number that's still waiting for its letter is only a mistake once Enter is pressed.
       if refusal is some(reason) {
         ui.label(refusal_text(reason), style: bad)
-      } else if reading.mistake is some(mistake) and mistake is not :count_without_letter {
+      } else if reading.mistake is some(mistake) and mistake is not :unfinished {
         ui.label(mistake.message(), style: bad)
       } else {
         hold_notice(current)

@@ -3,12 +3,13 @@
 import ./basket { Count, Item, is_from, max_count }
 import ./shop { Label, is_lettered }
 
-pub type Mistake = no_such_label(Char) | count_without_letter | too_many
+// `unfinished` is a number at the very end, which the next letter would mend.
+pub type Mistake = no_such_label(Char) | count_without_letter | unfinished | too_many
 
 pub fn Mistake.message(self) -> Text {
   match self {
     :no_such_label(char) => "There's no label \"{char}\"."
-    :count_without_letter => "Put a label's letter right after the number, as in 2a."
+    :count_without_letter | :unfinished => "Put a label's letter right after the number, as in 2a."
     :too_many => "A basket holds at most {max_count} of a pack."
   }
 }
@@ -114,7 +115,7 @@ fn add_packs(edit items: [Item], chars: [Char], labels: [Label]) {
     }
   }
 
-  if number is not none { fail Mistake.count_without_letter }
+  if number is not none { fail Mistake.unfinished }
 }
 
 // Returns the shorthand for a basket.

@@ -14,7 +14,8 @@ test "a basket can be written in several ways" {
 }
 
 test "a number needs its letter straight after it" {
-  expect mistake_in(each("2", "a2", "2 a", "a2 b")) == :count_without_letter
+  expect mistake_in(each("2", "a2")) == :unfinished
+  expect mistake_in(each("2 a", "a2 b", "2,", "2 a 3")) == :count_without_letter
 }
 
 test "anything else that isn't a label is named" {
