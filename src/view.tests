@@ -188,6 +188,12 @@ test "the cheapest basket scores 100 and a star" {
   expect play.press("{best_text(current_round(play.state))}\r").contains("Score 100   ★ 1")
 }
 
+test "a basket with mints isn't called just what the list asked for" {
+  var play = Play.new(130)
+  (yours, best) = reader.receipts(play.press("\ra b f 2g\r"))
+  expect yours.spare == "Just the list, plus 40 mints" and best.spare == yours.spare
+}
+
 test "the first screen gives the rules and the pace" {
   var play = Play.new(1)
   screen = play.screen()
