@@ -2,7 +2,7 @@ import random
 import ./basket { Count, Item }
 import ./dealer
 import ./reader
-import ./shop { Coupon, Label }
+import ./shop { Coupon, Label, Product }
 
 // The smallest window leaves a screen 19 rows, and a large one leaves it 21.
 type Rows = Int where 19 <= it <= 21
@@ -50,6 +50,36 @@ test "both receipts explain their totals" {
 test "a list that ran out of time still shows the cheapest basket" {
   screen = screen_for(outcome_for(none))
   expect screen.contains("Time's up!") and screen.contains("Cheapest: 3a 3b")
+}
+
+type Few = Int where 0 <= it <= 2
+
+fn bought(product: Product, items: [Item]) -> Int {
+  items.filter(item => item.label.product == product).sum(item => item.count * item.label.size)
+}
+
+test "a receipt says that it's just what the list asked for only if it is" (
+  seed: u32,
+  counts: [Few; 7],
+  spares: [Few; 2],
+) {
+  var rng = random.new(seed)
+  var list = dealer.new_list(edit rng, 2)
+  prices = dealer.new_prices(edit rng, list)
+  items = List.filled_by(7, at => Item { label: prices.labels[at], count: counts[at] })
+
+  // The list is made from the basket, since a drawn basket would hardly ever fill one exactly.
+  for at, edit need in list {
+    need.amount = max(bought(need.product, items) - spares[at], 0)
+  }
+
+  is_exact = Product.all.all(product => {
+    bought(product, items) == (list.first_where(need => need.product == product)?.amount else 0)
+  })
+
+  paid = register.ring_up(items, prices.coupon)
+  screen = screen_for(Outcome { ..outcome_for(paid), list, cheapest: paid })
+  expect screen.contains("Just what the list asked for") == is_exact
 }
 
 // Returns the rows of the left-hand receipt, without any border.

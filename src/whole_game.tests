@@ -50,7 +50,15 @@ fn check_spare(slip: Slip, held: Shelves, items: [Item]) {
   }
 
   listed = slip.spare.strip_prefix("Spare: ") else {
-    expect spares.is_empty() and slip.spare == "Just what the list asked for"
+    mints = items.filter(item => item.label.product is :mints).sum(item => 20 * item.count)
+    expect spares.is_empty()
+    expect slip.spare
+      == if mints == 0 {
+        "Just what the list asked for"
+      } else {
+        "Just the list, plus {mints} mints"
+      }
+
     return
   }
 
