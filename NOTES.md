@@ -21,6 +21,7 @@
 - The running total isn't shown, since working it out is the game.
 - Lost points are rounded up, so a cent over scores 99. Half as much again as the cheapest scores 0.
 - When time runs out, a typed basket that fills the list is rung up, with no star. A mistyped one scores 0, and the receipt names its mistake. Enter is then ignored for a second and a half, so that a late one doesn't dismiss the receipt.
+- A receipt ends with what's spare of the list's products. If there's none, it says so, and names any mints.
 - A receipt that's too long for the window is drawn without its border and title, so that it keeps every row.
 - The clock stops while the game is suspended, while a busy machine holds it up, and while its window is too small. In a window that's too small, the game's keys do nothing, even q, and Ctrl-C quits.
 - Pasted text is ignored. The q key quits from the rules, a receipt or the results.

@@ -5,7 +5,7 @@ import ./basket
 import ./register { Line, Receipt }
 import ./round { Outcome }
 import ./score { star_points }
-import ./shop { Need, money }
+import ./shop { Need, Product, money }
 import ./shorthand
 import ./styles { bad, bold, good, muted, plain }
 
@@ -109,5 +109,10 @@ fn spare_text(receipt: Receipt, list: [Need]) -> Text {
     if spare > 0 { spares.push(need.product.portion(spare)) }
   }
 
-  if spares.is_empty() { "Just what the list asked for" } else { "Spare: {spares.join(", ")}" }
+  if not spares.is_empty() { return "Spare: {spares.join(", ")}" }
+
+  // Mints are the only product on the shelves that's never on a list.
+  mints = basket.amount_of(:mints, receipt.items())
+  if mints > 0 { return "Just the list, plus {Product.mints.portion(mints)}" }
+  "Just what the list asked for"
 }
