@@ -127,3 +127,7 @@ test "the longest receipts fit the screen" {
   rows = each(19, 20, 21)
   for seed in 0..20 { check_fit(u32(seed), counts, rows) }
 }
+
+test "a saving of over $100 doesn't run into its reason" {
+  check_fit(2, [1, 93, 0, 1, 1, 0, 1, 1, 0, 0], 19)
+}
