@@ -101,7 +101,10 @@ fn check_fit(seed: u32, counts: [Count], rows: Rows) {
   list = dealer.new_list(edit rng, 3)
   prices = dealer.new_prices(edit rng, list)
   items = List.filled_by(10, at => Item { label: prices.labels[at], count: counts[at] })
-  paid = register.ring_up(items, prices.coupon)
+  check_printed(register.ring_up(items, prices.coupon), list, rows)
+}
+
+fn check_printed(paid: Receipt, list: [Need], rows: Rows) {
   outcome = Outcome { ..outcome_for(paid), list, cheapest: paid }
   screen = screen_for(outcome, rows)
 
@@ -130,4 +133,23 @@ test "the longest receipts fit the screen" {
 
 test "a saving of over $100 doesn't run into its reason" {
   check_fit(2, [1, 93, 0, 1, 1, 0, 1, 1, 0, 0], 19)
+}
+
+// The register seldom splits a large basket, so this test divides the packs between offers itself.
+test "the largest amounts stand apart from their words, with any offer split or not" (
+  seed: u32,
+  packs: [(Few, Few); 10],
+) {
+  var rng = random.new(seed)
+  list = dealer.new_list(edit rng, 3)
+  prices = dealer.new_prices(edit rng, list)
+  var lines = List<Line>()
+  for at, (fewer, skipped) in packs {
+    label = prices.labels[at]
+    count = basket.max_count - fewer
+    trios = if label.is_three_for_two { count / 3 - skipped } else { 0 }
+    lines.push(Line { label, trios, singles: count - 3 * trios })
+  }
+
+  check_printed(Receipt { lines, coupon: prices.coupon }, list, 19)
 }
