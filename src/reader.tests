@@ -119,7 +119,7 @@ fn slip(rows: [Text]) -> Slip {
       found.total = price(last)
     } else if row.starts_with("3 for 2") {
       edit purchase = found.purchases.last() else panic("an offer with no item")
-      if not row.contains("skipped") { purchase.saved = -price(row[row.find('-') else 0..]) }
+      if not row.contains("skipped") { purchase.saved = -price(last) }
     } else if row.cut('@') is (start, some(rest)) {
       (term, some(pack)) = start.cut(' ') else panic("no pack in {row}")
       found.purchases.push(Purchase {

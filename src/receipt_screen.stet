@@ -79,7 +79,7 @@ fn item_rows(line: Line) {
   amount_row("{term} {pack}", money(line.count() * label.price), plain)
 
   if line.trios > 0 {
-    reason = if line.skips_offer() { "3 for 2, rest to coupon" } else { "3 for 2" }
+    reason = if line.skips_offer() { "3 for 2 (rest: coupon)" } else { "3 for 2" }
     amount_row("    {reason}", "-{money(line.trios * label.price)}", styles.offer)
   } else if line.skips_offer() {
     ui.label("    3 for 2 skipped for the coupon", style: styles.offer)
@@ -96,7 +96,7 @@ fn coupon_row(receipt: Receipt) {
 }
 
 fn amount_row(text: Str, amount: Str, style: Style) {
-  ui.row(style: style, () => {
+  ui.row(gap: 1, style: style, () => {
     ui.label(text, width: :fill)
     ui.label(amount)
   })
