@@ -90,6 +90,12 @@ test "a space after a number is pointed out at once, and again when time runs ou
   expect play.wait(6 * beat).contains("Put a label's letter right after the number")
 }
 
+test "Backspace deletes on a terminal that sends it as Ctrl-H" {
+  var play = Play.new(1)
+  _ = play.press("\r2cz\x08")
+  expect current_round(play.state).typed() == "2c"
+}
+
 type Key = a | capital_d | two | zero | space | accent | q | erase | esc | ctrl_u | paste | arrow
 
 table Key.bytes(self) -> Str {
