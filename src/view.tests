@@ -96,6 +96,19 @@ test "Backspace deletes on a terminal that sends it as Ctrl-H" {
   expect current_round(play.state).typed() == "2c"
 }
 
+test "every single byte that deletes in the library's own text input deletes from a basket" {
+  key = "{Char(u8(each(0..128)))}"
+  var session = ui.Session.new((20, 1)), text = ""
+  session.send_keys("2cz{key}", uses_alt: false)
+  _ = session.render((edit provider) => with ui.View = edit provider {
+    _ = ui.text_input("input", edit text)
+  })
+
+  var play = Play.new(1)
+  _ = play.press("\r2cz{key}")
+  expect (current_round(play.state).typed() == "2c") == (text == "2c")
+}
+
 type Key = a | capital_d | two | zero | space | accent | q | erase | esc | ctrl_u | paste | arrow
 
 table Key.bytes(self) -> Str {
