@@ -87,7 +87,8 @@ fn handle_keys(edit state: Game) {
     match event {
       :key(:enter, _) => state.confirm()
       :key(:char(char), :plain) if state.phase is :shopping(_) => state.edit_basket(:add(char))
-      :key(:backspace, _) => state.edit_basket(:delete)
+      // Some terminals send Backspace as Ctrl-H.
+      :key(:backspace, _) | :key(:char('h'), :ctrl) => state.edit_basket(:delete)
       :key(:escape, _) | :key(:char('u'), :ctrl) => state.edit_basket(:start_over)
       else => return false
     }
