@@ -53,13 +53,15 @@ pub fn Game.score(self) -> Int {
 spec fn points_of(outcomes: [Outcome]) -> Int { outcomes.sum(outcome => outcome.points) }
 
 // Whether the round's outcome has been added to the earlier ones, and is on the screen. With
-// nothing typed, no prices are held, and the labels may have changed in the round's last moment.
+// nothing typed, no prices are held, so only the last labels are sure not to have changed.
 spec fn has_scored(game: Game, earlier: [Outcome], played: Round) -> Bool {
   game.phase is :receipt(outcome)
     and game.outcomes == earlier + [outcome]
     and points_of(game.outcomes) == points_of(earlier) + outcome.points
     and if played.draft is some(draft) {
       settles(outcome, played.list, played.keys(), draft.board.prices)
+    } else if played.is_last_board() {
+      settles(outcome, played.list, [], played.live.prices)
     } else {
       any prices: Prices { settles(outcome, played.list, [], prices) }
     }

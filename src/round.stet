@@ -81,6 +81,7 @@ pub fn Round.is_last_board(self) -> Bool { @live.number + 1 >= boards_per_round 
 pub fn Round.pass_time(edit self, time: Duration) {
   claim @draft == old @draft and @list == old @list
   claim @elapsed == old @elapsed + time and @change_interval == old @change_interval
+  claim if (old self).is_last_board() { @live == old @live }
 
   @elapsed += time
   while @time_to_change() <= 0s and not @is_last_board() {
