@@ -25,11 +25,11 @@ For any shelves, list and basket:
 - **The game's score** is the sum of its lists' points. A list's outcome is added once, when its basket is rung up or its time runs out, and stays until the next game.
 
 ## Where the proofs stop
-They start from an edit, an Enter or an amount of time that's given to the game, and end at the receipts and points that it holds. They cover neither the keyboard nor what's drawn, and they don't rule out a panic. That the shop can fill the list is checked at run time, whenever the cheapest basket is worked out.
+They start from an edit, an Enter or an amount of time that's given to the game, and end at the receipts and points that it holds. They cover neither the keyboard nor what's drawn, so it's only tested that the held prices are the ones that were on the screen. NOTES.md says when a slow terminal can make them differ. They don't rule out a panic. That the shop can fill the list is checked at run time, whenever the cheapest basket is worked out.
 
 ## What's only tested
 - **All that's drawn.** Tests read each label's letter, size, price and badge, and the coupon, back from the screen after every change. They play whole games, and check each receipt row, score and cell of the results against the labels that were on the screen at the first character. The longest receipts are tried in the smallest window.
-- Which key makes which edit, which mistake is named, and that the cheapest basket's printed shorthand reads back as that basket.
+- Which key makes which edit, which mistake is named and when, and that the cheapest basket's printed shorthand reads back as that basket.
 - Making up and changing the prices, the clock and its pauses, the stars, the ranks and the options.
 
 The register, the cheapest basket and the points are also compared with a slow, plain model of the rules.
