@@ -1,6 +1,6 @@
 // These tests read every letter, size, price and badge back from the screen.
 import ./basket { Count }
-import ./player { Play, current_round, escape }
+import ./player { Play, backspace, current_round, escape }
 import ./reader { Card }
 
 type ListNumber = Int where 0 <= it <= 4
@@ -34,6 +34,40 @@ test "every set of labels is drawn as it's charged, with what changed" (
     before = seen
     if board < 5 { seen = reader.shelves(play.wait(100ms)) }
   }
+}
+
+// Returns each note on the screen, after its label's letter.
+fn notes_on(screen: Str) -> Text {
+  noted = reader.shelves(screen).cards.filter(card => card.note != "")
+  noted.map(card => "{card.label.letter} {card.note}").join(", ")
+}
+
+test "after a hold, the notes compare with the labels that were held" {
+  var play = Play.new(42)
+  _ = play.press("\r ")
+  _ = play.wait(17s)
+  notes = "a ▲ $0.05, c new size, d offer over, e new size"
+  expect notes_on(play.press(backspace)) == notes
+  expect notes_on(play.press(" ")) == notes and notes_on(play.press(backspace)) == notes
+  expect notes_on(play.wait(8s)) == "a ▲ $0.30, d offer over, e new size"
+}
+
+test "what changed and changed back during a hold gets no note" {
+  var play = Play.new(42)
+  _ = play.press("\r ")
+  _ = play.wait(33s)
+  expect notes_on(play.press(escape)) == "a ▲ $0.35, c new size, e new size, f ▲ $1.25"
+}
+
+test "a coupon that was drawn during a hold is new when it's first seen" {
+  var holding = Play.new(3), watching = Play.new(3)
+  expect holding.press("\r ").contains("$1.50 off if you spend $8.00")
+  _ = holding.wait(17s)
+  screen = holding.press(backspace)
+  expect screen.contains("$3.00 off if you spend $13.00") and screen.contains("╭ NEW COUPON ")
+
+  _ = watching.press("\r")
+  expect watching.wait(9s).contains("╭ NEW COUPON ") and watching.wait(8s).contains("╭ COUPON ")
 }
 
 test "the shelves count what's been typed, at the sizes that are held" (
