@@ -31,6 +31,15 @@ pub type Round {
     if @draft is some(draft) { draft.board == (old self).shown() }
   }
 
+  // The board that's shown either stays as it is, or is compared with the one that it replaced.
+  claim every method {
+    if @shown().number == (old self).shown().number {
+      @shown() == (old self).shown()
+    } else {
+      @shown().before == (old self).shown().prices
+    }
+  }
+
   // Every label that's shown has its own letter.
   claim is_lettered(@live.prices.labels)
   claim if @draft is some(draft) { is_lettered(draft.board.prices.labels) }
@@ -57,6 +66,7 @@ pub type Refusal = mistyped(Mistake) | still_needs(List<Need>)
 pub fn Round.new(take list: List<Need>, change_interval: Duration, take rng: Rng) -> Round {
   proved require list.size <= dealer.max_products
   claim result.list == old list and result.draft is none
+  claim result.live.before == result.live.prices
 
   prices = dealer.new_prices(edit rng, list)
   Round { list, change_interval, live: Board { number: 0, prices, before: prices }, rng }

@@ -1,7 +1,7 @@
 // These tests read every letter, size, price and badge back from the screen.
 import ./basket { Count }
 import ./player { Play, backspace, current_round, escape }
-import ./reader { Card }
+import ./reader { Card, Shelves }
 
 type ListNumber = Int where 0 <= it <= 4
 
@@ -68,6 +68,50 @@ test "a coupon that was drawn during a hold is new when it's first seen" {
 
   _ = watching.press("\r")
   expect watching.wait(9s).contains("╭ NEW COUPON ") and watching.wait(8s).contains("╭ COUPON ")
+}
+
+// A player presses these keys, and then the shop changes its labels.
+type Keys = nothing | space | erase | esc | space_and_erase | esc_and_space
+
+table Keys.presses(self) -> List<Text> {
+  :nothing         => []
+  :space           => [" "]
+  :erase           => [backspace]
+  :esc             => [escape]
+  :space_and_erase => [" ", backspace]
+  :esc_and_space   => [escape, " "]
+}
+
+// Checks the next screen's notes against the labels that were seen, and returns its shelves.
+fn check_next(seen: Shelves, screen: Str, is_new_set: Bool) -> Shelves {
+  next = reader.shelves(screen)
+  if is_new_set {
+    expect next.is_coupon_new == (next.coupon != seen.coupon)
+    for at, card in next.cards { check_note(seen.cards[at].label, card) }
+  } else {
+    expect next == seen
+  }
+
+  next
+}
+
+test "the notes compare with the labels that were on the screen before, whatever is held" (
+  seed: u32,
+  turns: [Keys; 6],
+) {
+  var play = Play.new(seed, 100ms)
+  var seen = reader.shelves(play.press("\r")), seen_set = 0
+  for set, keys in turns {
+    // The empty press looks at the screen just after the change.
+    for key in [Text()] + keys.presses() {
+      screen = play.press(key)
+      shown_set = if screen.contains("holds the prices") { set } else { seen_set }
+      seen = check_next(seen, screen, is_new_set: shown_set != seen_set)
+      seen_set = shown_set
+    }
+
+    _ = play.wait(100ms)
+  }
 }
 
 test "the shelves count what's been typed, at the sizes that are held" (
