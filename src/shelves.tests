@@ -42,21 +42,29 @@ fn notes_on(screen: Str) -> Text {
   noted.map(card => "{card.label.letter} {card.note}").join(", ")
 }
 
+const d_on_offer = "╭ d ───── 3 FOR 2 ─╮"
+
 test "after a hold, the notes compare with the labels that were held" {
   var play = Play.new(42)
-  _ = play.press("\r ")
+  expect play.press("\r ").contains(d_on_offer)
   _ = play.wait(17s)
-  notes = "a ▲ $0.05, c new size, d offer over, e new size"
-  expect notes_on(play.press(backspace)) == notes
+
+  // Pack d's offer ended and came back unseen, so it has no note.
+  notes = "a ▲ $0.05, c new size, e new size"
+  expect notes_on(play.press(backspace)) == notes and play.screen().contains(d_on_offer)
   expect notes_on(play.press(" ")) == notes and notes_on(play.press(backspace)) == notes
   expect notes_on(play.wait(8s)) == "a ▲ $0.30, d offer over, e new size"
 }
 
-test "what changed and changed back during a hold gets no note" {
+test "after a long hold, the notes cover all of its changes" {
   var play = Play.new(42)
-  _ = play.press("\r ")
+  expect play.press("\r ").contains(d_on_offer)
   _ = play.wait(33s)
-  expect notes_on(play.press(escape)) == "a ▲ $0.35, c new size, e new size, f ▲ $1.25"
+
+  // Pack a's offer came and went unseen, and pack d's has ended.
+  screen = play.press(escape)
+  expect notes_on(screen) == "a ▲ $0.35, c new size, d offer over, e new size, f ▲ $1.25"
+  expect not screen.contains(d_on_offer)
 }
 
 test "a coupon that was drawn during a hold is new when it's first seen" {
