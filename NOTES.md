@@ -6,7 +6,6 @@
 - **Should a first character that comes just after a change get the old prices?** Here it gets the labels that the game drew last. They can differ from what the player saw if the key comes within about 0.15 s of a change, if the connection is slow, or if the terminal takes no output for over half a second. The screen then shows the prices that were held. A short grace period would cover most of this, but would sometimes charge prices that had left the screen.
 - **Should a number without its letter be ignored when time runs out?** Here `c f 2` is mistyped and scores 0, though `c f` fills the list.
 - **Should a second Enter, or q, be guarded?** Here a double Enter skips a receipt for good, or skips the results and starts the next game. The q key quits from a receipt at once, even one that has just cut the player off. A short pause or a question would prevent both, and slow a quick player.
-- **What should the notes on the labels compare with, after a held basket is emptied?** Here they show only the shop's last change. If several passed during the hold, a label may differ from what the player last saw with no note, or have an arrow from a price that was never drawn.
 
 ## Rules that must always hold
 1. I'm charged the prices, pack sizes and offers that were on the screen when I typed my basket's first character.
@@ -15,11 +14,14 @@
 4. The "cheapest basket" fills the list, and nothing that I could type fills it for a cent less.
 5. If I type the cheapest basket, I'm charged just what the game said it costs.
 6. Only a basket that fills the list scores. Only a cheapest one gets full marks, and paying more never scores more.
+7. A label's note tells me how it differs from the label that I saw before it.
 
 ## Other rules
 - The first list is always fourteen eggs and two kilos of rice. The first three lists have two products, and the last two have three.
 - A change gives one pack a new size and price, and another a new price. It also moves a three-for-two or draws a coupon, which may happen to be the same one. The mints never change.
 - While a basket is being typed, the screen goes on showing the prices that it holds. Any character starts a basket, even a space, and deleting all of it lets the prices go.
+- The notes, and NEW COUPON, compare the labels on the screen with the set that was on the screen before them, however many changes passed unseen. What changed and changed back gets no note. If no change passed during a hold, emptying the basket leaves the notes as they were.
+- A label has one note at most: "new size", or else an arrow with the change in its price, or else "offer over".
 - A basket that's mistyped or doesn't fill the list is refused with the reason, and can be mended. The clock keeps running. A mistake is named as soon as it's typed, unless it's a number that's still waiting for its letter.
 - A basket holds at most 99 of each pack, and so does the cheapest one.
 - The running total isn't shown, since working it out is the game.

@@ -19,6 +19,7 @@ For any shelves, list and basket:
 - **Typing.** A character goes on the end of the basket, deleting takes off just the last one, and starting over empties it.
 - **The shorthand.** Each letter takes the number just before it, or else one, of its own label's pack, and no two labels share a letter. A text is mistyped just when it has a character that's no letter on the shelves, digit, space, comma or plus, a number without its letter, or over 99 of a pack.
 - **Held prices.** The prices held at a basket's first character stay the same until it's emptied. The basket is charged at them, and compared with the cheapest basket at them. If the last labels run out with nothing typed, the cheapest basket is worked out at those.
+- **What the notes compare with.** When one set of labels replaces another, it's compared with the set that was shown until then, however many passed during a hold. Nothing else changes what it's compared with. Choosing a note's words is only tested.
 - **The register** accepts a basket just when it isn't mistyped and it fills the list. Any other scores 0 when time runs out. It charges for each typed pack once, either in a 3 for 2 or toward the coupon, and no other division of them costs less. A total is never negative.
 - **The cheapest basket** fills the list, and no basket that fills it rings up for a cent less. A basket with the same packs is charged the same total.
 - **Points.** A basket loses a point for each half a percent, or part of one, that it costs over the cheapest, down to 0. So it gets 100 just when it costs the same as the cheapest. For one list at the same prices, paying more never scores more.
@@ -28,7 +29,7 @@ For any shelves, list and basket:
 They start from an edit, an Enter or an amount of time that's given to the game, and end at the receipts and points that it holds. They cover neither the keyboard nor what's drawn, so it's only tested that the held prices are the ones that were on the screen. NOTES.md says when a slow terminal can make them differ. They don't rule out a panic. That the shop can fill the list is checked at run time, whenever the cheapest basket is worked out.
 
 ## What's only tested
-- **All that's drawn.** Tests read each label's letter, size, price and badge, and the coupon, back from the screen after every change. They play whole games, and check each receipt row, score and cell of the results against the labels that were on the screen at the first character. The longest receipts are tried in the smallest window.
+- **All that's drawn.** Tests read each label's letter, size, price, badge and note, and the coupon, back from the screen after every change, with and without holds. They play whole games, and check each receipt row, score and cell of the results against the labels that were on the screen at the first character. The longest receipts are tried in the smallest window.
 - Which key makes which edit, which mistake is named and when, and that the cheapest basket's printed shorthand reads back as that basket.
 - Making up and changing the prices, the clock and its pauses, the stars, the ranks and the options.
 

@@ -12,7 +12,8 @@ import ./shorthand { Mistake, Reading, asks_for, is_basket }
 // A list's time runs out after this many sets of labels.
 pub const boards_per_round = 6
 
-// One set of labels. `before` is the set that it replaced, so that the changes can be pointed out.
+// One set of labels. `before` is the set that it replaces on the screen, however many passed
+// unseen, so that the changes can be pointed out.
 pub data Board { number: Size, prices: Prices, before: Prices }
 
 // A basket that's being typed, and the board that was shown at its first character.
@@ -38,6 +39,12 @@ pub type Round {
     } else {
       @shown().before == (old self).shown().prices
     }
+  }
+
+  // A board that's held is either the live one, or the one that the live one is compared with.
+  claim if @draft is some(draft) {
+    draft.board == @live
+      or (draft.board.number < @live.number and @live.before == draft.board.prices)
   }
 
   // Every label that's shown has its own letter.
@@ -93,9 +100,10 @@ pub fn Round.pass_time(edit self, time: Duration) {
   claim @elapsed == old @elapsed + time and @change_interval == old @change_interval
   claim if (old self).is_last_board() { @live == old @live }
 
+  seen = @shown().prices
   @elapsed += time
   while @time_to_change() <= 0s and not @is_last_board() {
-    @live.before = @live.prices
+    @live.before = seen
     dealer.change_prices(edit @rng, @list, edit @live.prices)
     @live.number += 1
   }

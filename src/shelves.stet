@@ -63,7 +63,7 @@ fn draw_item(edit frame: Frame, left: Int, top: Int, item: Item, change: (Text, 
   frame.put(left + card_width - 4 - note.char_count(), top + 2, " {note} ", style)
 }
 
-// `before` is what the label said before the last change.
+// `before` is what the label said in the set that was on the screen before this one.
 fn change_note(before: Label, label: Label) -> (Text, Style)? {
   if label.size != before.size { return ("new size", styles.offer) }
   if label.price > before.price { return ("▲ {money(label.price - before.price)}", bad) }
