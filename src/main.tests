@@ -24,6 +24,17 @@ test "Ctrl-C isn't a success" {
   expect main() == 130
 }
 
+test "Ctrl-C quits at once, during the pause after a time-out or after it" {
+  run_as_written()
+  Env.arguments = ["--seed", "42"]
+  start = Clock.monotonic()
+  pressed_at = 49s + each(1s, 2s)
+  Stdin.after(1s, "\r")
+  Stdin.after(pressed_at, "\x03")
+  expect main() == 130 and Stdout.out.contains("Time's up!")
+  expect Clock.monotonic() - start < pressed_at + 100ms
+}
+
 test "the terminal is put back after SIGTERM" {
   run_as_written()  // If the signal were lost, the program would rightly keep running.
   Signals.after(1s, :term)
