@@ -126,6 +126,16 @@ spec fn edited(keys: [Char], change: Edit) -> [Char] {
 
 // Rings up the basket, or goes on to the next screen.
 pub fn Game.confirm(edit self) {
+  // An Enter during a pause is dropped, and any other that brings up a receipt or the results
+  // starts a pause.
+  claim if old @phase is :receipt(_) | :finished and old @pause_left > 0s {
+    identical(self, old self)
+  } else if @phase is :receipt(_) | :finished {
+    @pause_left == 500ms
+  } else {
+    true
+  }
+
   claim if old @phase is :shopping(before) {
     if can_buy(before.list, before.keys(), before.shown().prices) {
       has_scored(self, old @outcomes, before)

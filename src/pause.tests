@@ -34,3 +34,74 @@ test "q does nothing one second after a time-out, and quits after two" {
   _ = play.press("q")
   expect play.session.has_quit()
 }
+
+type Arrival = rung_up | timed_out | results
+
+// Plays until the screen has just appeared. A last Enter comes `lag` after one of the clock's
+// beats.
+fn arrive(arrival: Arrival, lag: Duration) -> Play {
+  var play = Play.new(42, 200ms)
+  _ = play.go_to_list(if arrival is :results { 4 } else { 0 })
+  _ = play.press(best_text(current_round(play.state)))
+  match arrival {
+    :rung_up => {}
+    :timed_out => {
+      _ = play.wait(1200ms)
+      return play
+    }
+    :results => {
+      _ = play.press("\r")
+      _ = play.wait(500ms)
+    }
+  }
+
+  _ = play.wait(lag)
+  _ = play.press("\r")
+  play
+}
+
+type Lag = Int where 0 <= it <= 99
+type Percent = Int where 0 <= it <= 99
+
+data Stray { percent_through: Percent, is_q: Bool }
+
+test "Enter and q do nothing for just as long as the pause, whenever they're pressed" (
+  arrival: Arrival,
+  lag: Lag,
+  strays: [Stray; 3],
+  ends_with_q: Bool,
+) {
+  var play = arrive(arrival, 1ms * lag), waited = 0s
+  screen = play.screen()
+  expect screen.contains(if arrival is :results { "Enter play again" } else { "Enter go on" })
+
+  pause = if arrival is :timed_out { 1500ms } else { 500ms }
+  for stray in strays.sorted_by(each => each.percent_through) {
+    pressed_at = pause * stray.percent_through / 100
+    _ = play.wait(pressed_at - waited)
+    waited = pressed_at
+    expect play.press(if stray.is_q { "q" } else { "\r" }) == screen
+  }
+
+  _ = play.wait(pause - 1ms - waited)
+  expect play.press("\rq") == screen
+  expect play.wait(1ms) == screen and not play.session.has_quit()
+
+  next = play.press(if ends_with_q { "q" } else { "\r" })
+  expect if ends_with_q { play.session.has_quit() } else { next.contains("Enter ring it up") }
+}
+
+test "a second Enter does nothing if the game is held up before it's read" {
+  var play = arrive(each(Arrival.all), 0s)
+  screen = play.screen()
+  play.session.send_keys("\r")
+  play.session.advance(2s)
+  expect play.screen() == screen
+}
+
+test "the rules and the shopping screen have no pause" {
+  var play = Play.new(42)
+  expect play.press("\rc f\r").contains("Enter go on")
+  _ = play.wait(500ms)
+  expect play.press("\r\r").contains("You still need")
+}

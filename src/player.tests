@@ -37,10 +37,14 @@ pub fn Play.press(edit self, keys: Str) -> Text {
   @screen()
 }
 
+// Lets time pass, with every beat on time.
 pub fn Play.wait(edit self, time: Duration) -> Text {
-  for _ in 0..time.ms() / 100 {
+  var left = time
+  while left > 0s {
     _ = @screen()
-    @session.advance(100ms)
+    step = min(left, @session.next_timeout() else left)
+    @session.advance(step)
+    left -= step
   }
 
   @screen()
