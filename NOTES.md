@@ -5,7 +5,6 @@
 - **Is the coupon an offer?** Here it is. So the three packs in a three-for-two don't count toward the coupon's minimum spend, and the register skips a three-for-two when reaching the coupon saves more.
 - **Should a first character that comes just after a change get the old prices?** Here it gets the labels that the game drew last. They can differ from what the player saw if the key comes within about 0.15 s of a change, if the connection is slow, or if the terminal takes no output for over half a second. The screen then shows the prices that were held. A short grace period would cover most of this, but would sometimes charge prices that had left the screen.
 - **Should a number without its letter be ignored when time runs out?** Here `c f 2` is mistyped and scores 0, though `c f` fills the list.
-- **Should a second Enter, or q, be guarded?** Here a double Enter skips a receipt for good, or skips the results and starts the next game. The q key quits from a receipt at once, even one that has just cut the player off. A short pause or a question would prevent both, and slow a quick player.
 
 ## Rules that must always hold
 1. I'm charged the prices, pack sizes and offers that were on the screen when I typed my basket's first character.
@@ -15,6 +14,7 @@
 5. If I type the cheapest basket, I'm charged just what the game said it costs.
 6. Only a basket that fills the list scores. Only a cheapest one gets full marks, and paying more never scores more.
 7. A label's note tells me how it differs from the label that I saw before it.
+8. One doubled Enter never takes me past a receipt or the results.
 
 ## Other rules
 - The first list is always fourteen eggs and two kilos of rice. The first three lists have two products, and the last two have three.
@@ -26,9 +26,10 @@
 - A basket holds at most 99 of each pack, and so does the cheapest one.
 - The running total isn't shown, since working it out is the game.
 - Lost points are rounded up, so a cent over scores 99. Half as much again as the cheapest scores 0.
-- When time runs out, a typed basket that fills the list is rung up, with no star. A mistyped one scores 0, and the receipt names its mistake. Enter is then ignored for a second and a half, so that a late one doesn't dismiss the receipt.
+- When time runs out, a typed basket that fills the list is rung up, with no star. A mistyped one scores 0, and the receipt names its mistake.
+- For half a second after a receipt or the results appear, Enter and q do nothing. After a time-out the pause is a second and a half. An ignored key is dropped, and doesn't lengthen the pause. Ctrl-C always quits at once. The rules screen and the shopping screen have no pause.
 - A receipt ends with what's spare of the list's products. If there's none, it says so, and names any mints.
 - A receipt that's too long for the window is drawn without its border and title, so that it keeps every row.
-- The clock stops while the game is suspended, while a busy machine holds it up, and while its window is too small. In a window that's too small, the game's keys do nothing, even q, and Ctrl-C quits.
-- Pasted text is ignored. The q key quits from the rules, a receipt or the results.
+- The clock, which also times those pauses, stops while the game is suspended, while a busy machine holds it up, and while its window is too small. In a window that's too small, the game's keys do nothing, even q, and Ctrl-C quits.
+- Pasted text is ignored. Outside a pause, the q key quits from the rules, a receipt or the results.
 - Playing again moves on to the next shop number. Nothing is saved.

@@ -13,6 +13,7 @@ A shopping arithmetic race for the terminal. Type the cheapest basket that fills
 - **3 for 2:** of three identical packs, one is free.
 - **The coupon** needs a minimum spend, and packs in a 3 for 2 don't count toward it. The register divides your packs between the offers in the way that costs you least. Extra packs, or mints, can make a basket cheaper.
 - There are five lists, and each lasts for six sets of labels. The cheapest basket scores 100, and each 1% over it costs 2 points. Ring up 80 points or more before the labels change again for a ★.
+- Enter and q do nothing for half a second after a receipt or the results appear, or for a second and a half if time ran out.
 
 ## What's proved
 For any shelves, list and basket:
@@ -23,6 +24,7 @@ For any shelves, list and basket:
 - **The register** accepts a basket just when it isn't mistyped and it fills the list. Any other scores 0 when time runs out. It charges for each typed pack once, either in a 3 for 2 or toward the coupon, and no other division of them costs less. A total is never negative.
 - **The cheapest basket** fills the list, and no basket that fills it rings up for a cent less. A basket with the same packs is charged the same total.
 - **Points.** A basket loses a point for each half a percent, or part of one, that it costs over the cheapest, down to 0. So it gets 100 just when it costs the same as the cheapest. For one list at the same prices, paying more never scores more.
+- **The pause.** A receipt or the results start with a pause of half a second, or a second and a half after a time-out. Only passing time uses it up, and an Enter during it changes nothing. That q does nothing then is only tested.
 - **The game's score** is the sum of its lists' points. A list's outcome is added once, when its basket is rung up or its time runs out, and stays until the next game.
 
 ## Where the proofs stop
@@ -31,6 +33,6 @@ They start from an edit, an Enter or an amount of time that's given to the game,
 ## What's only tested
 - **All that's drawn.** Tests read each label's letter, size, price, badge and note, and the coupon, back from the screen after every change, with and without holds. They play whole games, and check each receipt row, score and cell of the results against the labels that were on the screen at the first character. The longest receipts are tried in the smallest window.
 - Which key makes which edit, which mistake is named and when, and that the cheapest basket's printed shorthand reads back as that basket.
-- Making up and changing the prices, the clock and its pauses, the stars, the ranks and the options.
+- Making up and changing the prices, the clock and when it stops, the stars, the ranks and the options.
 
 The register, the cheapest basket and the points are also compared with a slow, plain model of the rules.

@@ -12,7 +12,10 @@ const first_list: List<Need> = [
   Need { product: :rice, amount: 2000 },
 ]
 
-// A player who is cut off may be about to press Enter, which mustn't dismiss the receipt.
+// A doubled Enter mustn't dismiss the receipt or the results that its first press brought up.
+const pause_after_enter = 500ms
+
+// A player who is cut off may still be typing, which mustn't dismiss the receipt or end the game.
 const pause_after_time_out = 1500ms
 
 pub type Phase = welcome | shopping(Round) | receipt(Outcome) | finished
@@ -33,6 +36,9 @@ pub type Game {
     :receipt(outcome) => @outcomes.size <= list_sizes.size and @outcomes.last() == outcome
     :finished => @outcomes.size == list_sizes.size
   }
+
+  // The rules and the shopping screen have no pause.
+  claim if @phase is :welcome | :shopping(_) { @pause_left <= 0s }
 
   // Until the next game, nothing takes back or changes an outcome.
   claim every method {
@@ -69,6 +75,9 @@ spec fn has_scored(game: Game, earlier: [Outcome], played: Round) -> Bool {
 
 pub fn Game.stars(self) -> Size { @outcomes.count(outcome => outcome.has_star()) }
 
+// Whether a receipt or the results have only just appeared, so that no key may leave them.
+pub fn Game.is_paused(self) -> Bool { @pause_left > 0s }
+
 pub fn Game.pass_time(edit self, time: Duration) {
   claim if old @phase is :shopping(before) {
     if before.elapsed + time >= before.change_interval * round.boards_per_round {
@@ -83,18 +92,18 @@ pub fn Game.pass_time(edit self, time: Duration) {
     @outcomes == old @outcomes and identical(@phase, old @phase)
   }
 
-  @pause_left -= time
+  claim if old @phase is :shopping(_) and @phase is :receipt(_) { @pause_left == 1500ms }
+  claim if old @pause_left > 0s { @pause_left == old @pause_left - time }
+
+  if @is_paused() { @pause_left -= time }
   if edit @phase is :shopping(current) {
     current.pass_time(time)
-    if current.time_left() <= 0s {
-      @finish_round(current.time_out())
-      @pause_left = pause_after_time_out
-    }
+    if current.time_left() <= 0s { @finish_round(current.time_out(), pause_after_time_out) }
   }
 }
 
 pub fn Game.edit_basket(edit self, change: Edit) {
-  claim @outcomes == old @outcomes
+  claim @outcomes == old @outcomes and @pause_left == old @pause_left
   claim if old @phase is :shopping(before) {
     @phase is :shopping(after)
       and after.keys() == edited(before.keys(), change)
@@ -128,12 +137,10 @@ spec fn edited(keys: [Char], change: Edit) -> [Char] {
 pub fn Game.confirm(edit self) {
   // An Enter during a pause is dropped, and any other that brings up a receipt or the results
   // starts a pause.
-  claim if old @phase is :receipt(_) | :finished and old @pause_left > 0s {
+  claim if old @pause_left > 0s {
     identical(self, old self)
   } else if @phase is :receipt(_) | :finished {
     @pause_left == 500ms
-  } else {
-    true
   }
 
   claim if old @phase is :shopping(before) {
@@ -142,11 +149,12 @@ pub fn Game.confirm(edit self) {
     } else {
       @outcomes == old @outcomes and identical(@phase, old @phase) and @refusal is not none
     }
-  } else {
+  } else if old @pause_left <= 0s {
     @outcomes == (if old @phase is :finished { [] } else { old @outcomes })
       and if @phase is :shopping(next) { next.draft is none } else { true }
   }
 
+  if @is_paused() { return }
   match @phase {
     :welcome => @start_round()
     :shopping(current) => {
@@ -155,11 +163,13 @@ pub fn Game.confirm(edit self) {
         return
       }
 
-      @finish_round(outcome)
+      @finish_round(outcome, pause_after_enter)
     }
-    :receipt(_) if @pause_left > 0s => {}
     :receipt(_) if @outcomes.size < list_sizes.size => @start_round()
-    :receipt(_) => @phase = :finished
+    :receipt(_) => {
+      @phase = :finished
+      @pause_left = pause_after_enter
+    }
     :finished => {
       self = Game.new(@seed +% 1, @change_interval)
       @start_round()
@@ -169,7 +179,7 @@ pub fn Game.confirm(edit self) {
 
 // Each list has its own generator, so a seed gives the same shop however quickly it's played.
 fn Game.start_round(edit self) {
-  proved require @outcomes.size < list_sizes.size
+  proved require @outcomes.size < list_sizes.size and not @is_paused()
 
   number = @outcomes.size
   var rng = random.stream(@seed, number)
@@ -177,10 +187,11 @@ fn Game.start_round(edit self) {
   @phase = :shopping(Round.new(list, @change_interval, rng))
 }
 
-fn Game.finish_round(edit self, take outcome: Outcome) {
+fn Game.finish_round(edit self, take outcome: Outcome, pause: Duration) {
   proved require @phase is :shopping(_)
 
   @refusal = none
   @outcomes.push(outcome)
   @phase = :receipt(outcome)
+  @pause_left = pause
 }

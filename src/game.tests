@@ -17,6 +17,11 @@ fn Game.buy_cheapest(edit self) {
   @confirm()
 }
 
+fn Game.go_on(edit self) {
+  @pass_time(500ms)
+  @confirm()
+}
+
 test "a perfect game is five lists, 500 points and five stars" {
   var game = started(u32(each(0..3)))
   expect current_round(game).list == first_list
@@ -24,13 +29,13 @@ test "a perfect game is five lists, 500 points and five stars" {
     expect current_round(game).list.size == size
     game.buy_cheapest()
     expect game.phase is :receipt(_)
-    game.confirm()
+    game.go_on()
   }
 
   expect game.phase is :finished and game.score() == 500 and game.stars() == 5
 
   seed = game.seed
-  game.confirm()
+  game.go_on()
   expect game.phase is :shopping(_) and game.score() == 0 and game.seed == seed + 1
 }
 
@@ -61,8 +66,8 @@ test "a seed gives the same shop to a quick player and a slow one" {
   slow.pass_time(3 * interval)
   quick.buy_cheapest()
   slow.buy_cheapest()
-  quick.confirm()
-  slow.confirm()
+  quick.go_on()
+  slow.go_on()
   expect current_round(quick).shown() == current_round(slow).shown()
   expect current_round(started(7)).shown() != current_round(started(8)).shown()
 }

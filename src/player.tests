@@ -50,12 +50,19 @@ pub fn Play.wait(edit self, time: Duration) -> Text {
   @screen()
 }
 
+// Presses Enter once a new receipt or the results will take it. The half second isn't drawn, which
+// keeps long games quick.
+pub fn Play.go_on(edit self) -> Text {
+  @state.pass_time(500ms)
+  @press("\r")
+}
+
 // Starts the game, and buys the cheapest basket for each list before this one. The first is 0.
 pub fn Play.go_to_list(edit self, number: Int) -> Text {
   for _ in 0..number {
-    _ = @press("\r")
+    _ = @go_on()
     _ = @press("{best_text(current_round(@state))}\r")
   }
 
-  @press("\r")
+  @go_on()
 }

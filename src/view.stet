@@ -35,7 +35,10 @@ pub fn show(edit state: Game) {
 // keys that were typed meanwhile, so it could charge them at labels that had never been drawn.
 fn keep_time(edit state: Game) {
   now = ui.elapsed()
-  ui.with_state("clock", "", now, try_decode<Duration>, encode_to<Duration>, (edit last_beat) => {
+
+  // A pause starts a new timer, or its first beat would come early and cut it short.
+  name = if state.is_paused() { "pause" } else { "play" }
+  ui.with_state("clock", name, now, try_decode<Duration>, encode_to<Duration>, (edit last_beat) => {
     if ui.every("beat", beat) {
       if now - last_beat <= longest_gap { state.pass_time(beat) }
       last_beat = now
@@ -96,5 +99,5 @@ fn handle_keys(edit state: Game) {
     true
   })
 
-  if ui.is_pressed(:char('q')) { ui.quit() }
+  if ui.is_pressed(:char('q')) and not state.is_paused() { ui.quit() }
 }

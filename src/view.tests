@@ -176,6 +176,7 @@ test "q quits from the rules, a receipt and the results" {
   while not play.screen().contains(screen) {
     if play.state.phase is :shopping(current) { _ = play.press(best_text(current)) }
     _ = play.press("\r")
+    _ = play.wait(500ms)
   }
 
   _ = play.press("q")
@@ -224,16 +225,16 @@ test "the results list each basket, and Enter starts another game" {
   _ = play.press("\r")
   expect play.wait(6 * interval + 2s).contains("Time's up!")
   for _ in 0..4 {
-    _ = play.press("\r")
+    _ = play.go_on()
     _ = play.press("{best_text(current_round(play.state))}\r")
   }
 
-  screen = play.press("\r")
+  screen = play.go_on()
   for text in ["no sale", "Bargain hunter", "400 of 500 points, and 4 of 5 stars", "--seed 7"] {
     expect screen.contains(text)
   }
 
-  expect play.press("\r").contains("List 1 of 5   Score 0")
+  expect play.go_on().contains("List 1 of 5   Score 0")
 }
 
 test "the game waits while the window is too small to show the prices" {

@@ -151,7 +151,7 @@ fn check_result_row(row: Str, sale: Sale) {
 fn play_game(seed: u32, visits: [Visit]) {
   var play = Play.new(seed, interval), sales = List<Sale>(), score = 0, stars = 0
   for at, visit in visits {
-    expect play.press("\r").contains("List {at + 1} of 5   Score {score}   ★ {stars}")
+    expect play.go_on().contains("List {at + 1} of 5   Score {score}   ★ {stars}")
     sale = shop(edit play, visit)
     score += sale.points
     if sale.has_star { stars += 1 }
@@ -159,7 +159,7 @@ fn play_game(seed: u32, visits: [Visit]) {
     expect play.screen().contains("List {at + 1} of 5   Score {score}   ★ {stars}")
   }
 
-  results = play.press("\r")
+  results = play.go_on()
   rows = results.lines()
   expect reader.columns(rows[3], 40, 74) == "    You paid   Cheapest     Points"
   for at, sale in sales { check_result_row(rows[4 + at], sale) }

@@ -19,6 +19,22 @@ fn Player.press(edit self, keys: Str, text: Str) {
   }
 }
 
+// Presses a key until a pause lets it through, and the screen shows `text`. With no text, the
+// program has to end. A busy machine lengthens a pause, so no fixed wait would do.
+fn Player.insist(edit self, key: Str, text: Str?) {
+  for _ in 0..50 {
+    @terminal.add(key.bytes)
+    loop {
+      output = tasks.limit_waits(200ms, () => @terminal.next()) catch _ { break }
+      if output is none and text is none { return }
+      _ = @screen.push(output else panic("it ended at {@text()}"))
+      if text is some(wanted) and @text().contains(wanted) { return }
+    }
+  }
+
+  panic("it never left {@text()}")
+}
+
 // Returns the price on label c, which is the last on the first shelf.
 fn Player.last_egg_price(self) -> Text {
   row = @text().lines().first_where(line => line.contains("need 14 eggs")) else panic("no eggs")
@@ -31,16 +47,17 @@ fn play(edit player: Player) {
   player.press("2", "Prices held")
   price = player.last_egg_price()
   player.press("", "The labels have changed")
-  player.press("c 2f\r", "Enter go on")
+  player.press("c 2f\r\rq", "Enter go on")
   if not player.text().contains("eggs @{price}") { panic("{price} wasn't held: {player.text()}") }
 
   // These are the largest baskets that the lists allow.
   for letters in ["abcdefg", "abcdefg", "abcdefghij", "abcdefghij"] {
-    player.press("\r", "Enter ring it up")
+    player.insist("\r", "Enter ring it up")
     player.press("{letters.char_list().map(letter => "99{letter}").join("")}\r", "Enter go on")
   }
 
-  player.press("\r", "The shop has closed")
+  player.insist("\r", "The shop has closed")
+  player.insist("q", none)
 }
 
 fn main() {
@@ -57,9 +74,5 @@ fn main() {
   terminal = Exec.stream(child, :input) else panic("it has no terminal")
   var player = Player { terminal, screen: tui.Pane.new(80, 24, 0) }
   play(edit player)
-  player.terminal.add("q".bytes)
-
-  // Read to the end, since it can't end while the terminal's buffer is full.
-  while tasks.limit_waits(10s, () => player.terminal.next()) is not none {}
   if not exec.wait_for_end(child) is :exited(0) { panic("it didn't end cleanly") }
 }
