@@ -7,7 +7,7 @@ import ./dealer
 import ./register { Line, Receipt, accounts_for, amount_due, ring_up }
 import ./score { Points }
 import ./shop { Need, Prices, is_lettered }
-import ./shorthand { Mistake, Reading, asks_for, is_basket }
+import ./shorthand { Mistake, Reading, asks_for, is_basket, is_basket_so_far }
 
 // A list's time runs out after this many sets of labels.
 pub const boards_per_round = 6
@@ -173,13 +173,18 @@ pub fn Round.check_out(self) -> Outcome {
 
 // When time runs out, a basket that only lacks its Enter still counts.
 pub fn Round.time_out(self) -> Outcome {
-  claim if @reading().mistake is none and fills(@list, @reading().items) {
+  claim if is_basket_so_far(@keys(), @shown().prices.labels) and fills(@list, @reading().items) {
     is_fair(result, @list, @reading().items, @shown().prices)
   } else {
     result.paid is none and result.points == 0
   }
 
-  claim result.mistake == @reading().mistake
+  claim if is_basket_so_far(@keys(), @shown().prices.labels) {
+    result.mistake is none
+  } else {
+    result.mistake is not none and result.mistake == @reading().mistake
+  }
+
   claim is_cheapest(result.cheapest, @list, @shown().prices)
   claim settles(result, @list, @keys(), @shown().prices)
 
@@ -205,14 +210,19 @@ fn Round.cheapest_receipt(self) -> Receipt {
 
 // Whether these characters are a basket that fills the list.
 pub spec fn can_buy(list: [Need], keys: [Char], prices: Prices) -> Bool {
-  is_basket(keys, prices.labels)
+  is_basket(keys, prices.labels) and is_enough(list, keys, prices)
+}
+
+// Whether they fill the list with no mistake, once any number at the end is left out.
+spec fn is_enough(list: [Need], keys: [Char], prices: Prices) -> Bool {
+  is_basket_so_far(keys, prices.labels)
     and any items: List<Item> { asks_for(keys, prices.labels, items) and fills(list, items) }
 }
 
 // Whether this is the right outcome for a player who typed these characters at these prices.
 pub spec fn settles(outcome: Outcome, list: [Need], keys: [Char], prices: Prices) -> Bool {
   outcome.list == list
-    and if can_buy(list, keys, prices) {
+    and if is_enough(list, keys, prices) {
       any items: List<Item> {
         asks_for(keys, prices.labels, items) and is_fair(outcome, list, items, prices)
       }

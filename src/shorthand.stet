@@ -55,13 +55,17 @@ spec fn is_allowed(chars: [Char], at: Int, labels: [Label]) -> Bool {
   label_named(chars[at], labels) is some(place) and packs_asked(chars, at + 1, labels, place) <= 99
 }
 
-// Whether the characters have no mistake.
-pub spec fn is_basket(chars: [Char], labels: [Label]) -> Bool {
-  (every at in 0..chars.size { is_allowed(chars, at, labels) })
-    and number_before(chars, chars.size) is none
+// Whether the characters have no mistake, though a number at the end may still lack its letter.
+pub spec fn is_basket_so_far(chars: [Char], labels: [Label]) -> Bool {
+  every at in 0..chars.size { is_allowed(chars, at, labels) }
 }
 
-// Whether the items are just what the characters ask for.
+// Whether the characters have no mistake.
+pub spec fn is_basket(chars: [Char], labels: [Label]) -> Bool {
+  is_basket_so_far(chars, labels) and number_before(chars, chars.size) is none
+}
+
+// Whether the items are just what the characters ask for. A number at the end asks for nothing.
 pub spec fn asks_for(chars: [Char], labels: [Label], items: [Item]) -> Bool {
   is_from(items, labels) and every place in 0..labels.size {
     items[place].count == packs_asked(chars, chars.size, labels, place)

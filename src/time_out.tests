@@ -1,4 +1,5 @@
 // What becomes of a basket when its list's time runs out.
+import ./basket { Count }
 import ./player { Play }
 import ./reader
 
@@ -43,4 +44,31 @@ test "any other mistake scores 0, and is named" {
   )
 
   expect verdict_on(cut_off(keys)) == ("Time's up! 0 points", "Basket mistyped. {mistake}")
+}
+
+type Few = Int where 0 <= it <= 3
+
+// The labels change while the basket is held, and Enter on a twin says what it's worth.
+test "wherever a basket is cut off, it's worth what Enter gives for it up to its last letter" (
+  seed: u32,
+  counts: [Few; 7],
+  number: Count?,
+) {
+  var play = Play.new(seed, 100ms)
+  for at, card in reader.shelves(play.press("\r")).cards {
+    _ = play.press("{counts[at]}{card.label.letter} ")
+  }
+
+  var twin = copy play
+  entered = twin.press("\r")
+  if number is some(digits) { _ = play.press("{digits}") }
+  screen = play.wait(600ms)
+  (points, reason) = verdict_on(screen)
+  expect screen.contains("★ 0")
+  if entered.contains("You still need") {
+    expect points == "Time's up! 0 points" and reason == no_basket
+  } else {
+    expect reader.receipts(screen) == reader.receipts(entered) and points == verdict_on(entered).0
+    expect (reason == left_out) == (number is not none)
+  }
 }

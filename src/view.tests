@@ -164,7 +164,8 @@ test "every mistake is named once no letter can mend it, and when time runs out"
     }
   }
 
-  mistake = mistake_at_enter(play, "")
+  // The receipt names just what was named while it was typed.
+  mistake = if mistake_at_enter(play, "g") is none { none } else { mistake_at_enter(play, "") }
   reason = play.wait(6 * beat).lines()[3]
   expect reason.contains("mistyped") == (mistake is not none)
   if mistake is some(message) { expect reason.ends_with(message) }
