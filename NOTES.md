@@ -4,12 +4,11 @@
 - **What if the labels change while a basket is being typed?** The spec says to type it "before the next change", and also that it's charged at the prices shown at its first character. Here a late basket is still accepted at those prices, and only misses the star for beating the change. So that nobody can hold prices for ever, each list has a deadline.
 - **Is the coupon an offer?** Here it is. So the three packs in a three-for-two don't count toward the coupon's minimum spend, and the register skips a three-for-two when reaching the coupon saves more.
 - **Should a first character that comes just after a change get the old prices?** Here it gets the labels that the game drew last. They can differ from what the player saw if the key comes within about 0.15 s of a change, if the connection is slow, or if the terminal takes no output for over half a second. The screen then shows the prices that were held. A short grace period would cover most of this, but would sometimes charge prices that had left the screen.
-- **Should a number without its letter be ignored when time runs out?** Here `c f 2` is mistyped and scores 0, though `c f` fills the list.
 
 ## Rules that must always hold
 1. I'm charged the prices, pack sizes and offers that were on the screen when I typed my basket's first character.
 2. No item counts toward two offers.
-3. The register charges for exactly what I typed, at the lowest total that the offers allow, and its receipt adds up.
+3. The register charges for exactly the packs that I typed, at the lowest total that the offers allow, and its receipt adds up.
 4. The "cheapest basket" fills the list, and nothing that I could type fills it for a cent less.
 5. If I type the cheapest basket, I'm charged just what the game said it costs.
 6. Only a basket that fills the list scores. Only a cheapest one gets full marks, and paying more never scores more.
@@ -26,7 +25,7 @@
 - A basket holds at most 99 of each pack, and so does the cheapest one.
 - The running total isn't shown, since working it out is the game.
 - Lost points are rounded up, so a cent over scores 99. Half as much again as the cheapest scores 0.
-- When time runs out, a typed basket that fills the list is rung up, with no star. A mistyped one scores 0, and the receipt names its mistake.
+- When time runs out, a number at the very end that's still waiting for its letter is left out, though Enter refuses one. A basket that then fills the list is rung up at its held prices, with no star, and the receipt says if a number was left out. One that doesn't scores 0. So does one with any other mistake, such as a number over 99, and the receipt names it.
 - For half a second after a receipt or the results appear, Enter and q do nothing. After a time-out the pause is a second and a half. An ignored key is dropped, and doesn't lengthen the pause. Ctrl-C always quits at once. The rules screen and the shopping screen have no pause.
 - A receipt ends with what's spare of the list's products. If there's none, it says so, and names any mints.
 - A receipt that's too long for the window is drawn without its border and title, so that it keeps every row.

@@ -41,7 +41,9 @@ fn verdict(outcome: Outcome) {
     ui.label("{money(over)} over the cheapest basket: {points}", style: bold)
   }
 
-  if outcome.has_star() {
+  if outcome.left_out_number {
+    ui.label("Time ran out, so the number at the end was left out.", style: muted)
+  } else if outcome.has_star() {
     ui.label("★ You beat the change.", style: styles.offer)
   } else if outcome.beat_the_change {
     ui.label("You beat the change, but a ★ takes {star_points} points.", style: muted)

@@ -55,11 +55,13 @@ pub type Round {
   claim if @draft is some(draft) { not draft.text.is_empty() }
 
 // `paid` is none if time ran out with no basket that the register would take. If that's because it
-// was mistyped, `mistake` says how.
+// was mistyped, `mistake` says how. `left_out_number` is for a basket that was rung up without the
+// number at its end.
 pub data Outcome {
   list: List<Need>,
   paid: Receipt?,
   mistake: Mistake? = none,
+  left_out_number: Bool = false,
   cheapest: Receipt,
   points: Points,
   beat_the_change: Bool,
@@ -142,7 +144,11 @@ pub fn Round.start_over(edit self) {
 pub fn Round.reading(self) -> Reading {
   claim is_from(result.items, @shown().prices.labels)
   claim (result.mistake is none) == is_basket(@keys(), @shown().prices.labels)
-  claim if result.mistake is none { asks_for(@keys(), @shown().prices.labels, result.items) }
+  claim (result.mistake is none | some(:unfinished))
+    == is_basket_so_far(@keys(), @shown().prices.labels)
+  claim if is_basket_so_far(@keys(), @shown().prices.labels) {
+    asks_for(@keys(), @shown().prices.labels, result.items)
+  }
 
   shorthand.parse(@typed(), @shown().prices.labels)
 }
@@ -151,7 +157,7 @@ pub fn Round.reading(self) -> Reading {
 pub fn Round.check_out(self) -> Outcome {
   claim succeeds == (@reading().mistake is none and fills(@list, @reading().items))
   claim if succeeds { is_fair(result, @list, @reading().items, @shown().prices) }
-  claim if succeeds { result.mistake is none }
+  claim if succeeds { result.mistake is none and not result.left_out_number }
   claim succeeds == can_buy(@list, @keys(), @shown().prices)
   claim if succeeds { settles(result, @list, @keys(), @shown().prices) }
 
@@ -159,19 +165,11 @@ pub fn Round.check_out(self) -> Outcome {
   if reading.mistake is some(mistake) { fail Refusal.mistyped(mistake) }
   missing = basket.missing(@list, reading.items)
   if not missing.is_empty() { fail Refusal.still_needs(missing) }
-
-  paid = ring_up(reading.items, @shown().prices.coupon)
-  best = @cheapest_receipt()
-  Outcome {
-    list: @list,
-    paid,
-    cheapest: best,
-    points: score.points(paid.total(), best.total()),
-    beat_the_change: not @is_late() and @time_left() > 0s,
-  }
+  @sale(reading.items)
 }
 
-// When time runs out, a basket that only lacks its Enter still counts.
+// When time runs out, a basket that only lacks its Enter still counts. A number at its end that's
+// still waiting for its letter is left out.
 pub fn Round.time_out(self) -> Outcome {
   claim if is_basket_so_far(@keys(), @shown().prices.labels) and fills(@list, @reading().items) {
     is_fair(result, @list, @reading().items, @shown().prices)
@@ -185,18 +183,40 @@ pub fn Round.time_out(self) -> Outcome {
     result.mistake is not none and result.mistake == @reading().mistake
   }
 
+  claim result.left_out_number
+    == (result.paid is not none and not is_basket(@keys(), @shown().prices.labels))
   claim is_cheapest(result.cheapest, @list, @shown().prices)
   claim settles(result, @list, @keys(), @shown().prices)
 
-  @check_out() catch _refusal {
-    Outcome {
-      list: @list,
-      paid: none,
-      mistake: @reading().mistake,
-      cheapest: @cheapest_receipt(),
-      points: 0,
-      beat_the_change: false,
-    }
+  reading = @reading()
+  ends_in_number = reading.mistake is some(:unfinished)
+  mistake = if ends_in_number { none } else { reading.mistake }
+  if mistake is none and basket.missing(@list, reading.items).is_empty() {
+    return Outcome { ..@sale(reading.items), left_out_number: ends_in_number }
+  }
+
+  Outcome {
+    list: @list,
+    paid: none,
+    mistake,
+    cheapest: @cheapest_receipt(),
+    points: 0,
+    beat_the_change: false,
+  }
+}
+
+fn Round.sale(self, items: [Item]) -> Outcome {
+  proved require is_from(items, @shown().prices.labels) and fills(@list, items)
+  claim is_fair(result, @list, items, @shown().prices)
+
+  paid = ring_up(items, @shown().prices.coupon)
+  best = @cheapest_receipt()
+  Outcome {
+    list: @list,
+    paid,
+    cheapest: best,
+    points: score.points(paid.total(), best.total()),
+    beat_the_change: not @is_late() and @time_left() > 0s,
   }
 }
 

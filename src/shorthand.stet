@@ -82,20 +82,29 @@ pub proof fn a_letter_names_its_label(labels: [Label], place: Int) {
 pub fn parse(text: Str, labels: [Label]) -> Reading {
   claim is_from(result.items, labels)
   claim (result.mistake is none) == is_basket(text.char_list(), labels)
-  claim if result.mistake is none { asks_for(text.char_list(), labels, result.items) }
+  claim (result.mistake is none | some(:unfinished)) == is_basket_so_far(text.char_list(), labels)
+  claim if is_basket_so_far(text.char_list(), labels) {
+    asks_for(text.char_list(), labels, result.items)
+  }
 
   var items = labels.map(label => Item { label, count: 0 })
-  add_packs(edit items, text.char_list(), labels) catch mistake {
+  leftover = add_packs(edit items, text.char_list(), labels) catch mistake {
     return Reading { items, mistake }
   }
 
-  Reading { items, mistake: none }
+  Reading { items, mistake: if leftover is none { none } else { :unfinished } }
 }
 
-fn add_packs(edit items: [Item], chars: [Char], labels: [Label]) {
+// Returns any number at the end, which has no letter yet.
+fn add_packs(edit items: [Item], chars: [Char], labels: [Label]) -> Count? {
   proved require is_from(items, labels) and every item in items { item.count == 0 }
   claim is_from(items, labels)
-  claim succeeds == is_basket(chars, labels)
+  claim succeeds == is_basket_so_far(chars, labels)
+  claim never fails :unfinished
+  claim if succeeds {
+    (result is none) == (number_before(chars, chars.size) is none)
+  }
+
   claim if succeeds { asks_for(chars, labels, items) }
 
   var number: Count? = none
@@ -119,7 +128,7 @@ fn add_packs(edit items: [Item], chars: [Char], labels: [Label]) {
     }
   }
 
-  if number is not none { fail Mistake.unfinished }
+  number
 }
 
 // Returns the shorthand for a basket.
