@@ -14,6 +14,7 @@
 6. Only a basket that fills the list scores. Only a cheapest one gets full marks, and paying more never scores more.
 7. A label's note tells me how it differs from the label that I saw before it.
 8. One doubled Enter never takes me past a receipt or the results.
+9. I'm never charged for a pack whose letter I didn't type.
 
 ## Other rules
 - The first list is always fourteen eggs and two kilos of rice. The first three lists have two products, and the last two have three.

@@ -22,7 +22,7 @@ For any shelves, list and basket:
 - **The shorthand.** Each letter takes the number just before it, or else one, of its own label's pack, and no two labels share a letter. A text is mistyped just when it has a character that's no letter on the shelves, digit, space, comma or plus, a number without its letter, or over 99 of a pack.
 - **Held prices.** The prices held at a basket's first character stay the same until it's emptied. The basket is charged at them, and compared with the cheapest basket at them. If the last labels run out with nothing typed, the cheapest basket is worked out at those.
 - **What the notes compare with.** When one set of labels replaces another, it's compared with the set that was shown until then, however many passed during a hold. Nothing else changes what it's compared with. Choosing a note's words is only tested.
-- **The register** accepts a basket just when it isn't mistyped and it fills the list. When time runs out, it also accepts one whose only fault is a number at the end that's waiting for its letter, and leaves that number out. Any other scores 0. It charges for each typed pack once, either in a 3 for 2 or toward the coupon, and no other division of them costs less. A total is never negative.
+- **The register** accepts a basket just when it isn't mistyped and it fills the list. When time runs out, it also accepts one whose only fault is a number at the end that's waiting for its letter, and leaves that number out. Any other scores 0. It charges for each typed pack once, either in a 3 for 2 or toward the coupon, and no other division of them costs less. It never charges for a pack whose letter wasn't typed, and a total is never negative.
 - **The cheapest basket** fills the list, and no basket that fills it rings up for a cent less. A basket with the same packs is charged the same total.
 - **Points.** A basket loses a point for each half a percent, or part of one, that it costs over the cheapest, down to 0. So it gets 100 just when it costs the same as the cheapest. For one list at the same prices, paying more never scores more.
 - **The pause.** A receipt or the results start with a pause of half a second, or a second and a half after a time-out. Only passing time uses it up, and an Enter during it changes nothing. That q does nothing then is only tested.

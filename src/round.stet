@@ -4,7 +4,7 @@ import random { Rng }
 import ./basket { Item, fills, is_from }
 import ./cheapest { cheapest_basket }
 import ./dealer
-import ./register { Line, Receipt, accounts_for, amount_due, ring_up }
+import ./register { Line, Receipt, accounts_for, amount_due, packs_in, ring_up }
 import ./score { Points }
 import ./shop { Need, Prices, is_lettered }
 import ./shorthand { Mistake, Reading, asks_for, is_basket, is_basket_so_far }
@@ -160,6 +160,7 @@ pub fn Round.check_out(self) -> Outcome {
   claim if succeeds { result.mistake is none and not result.left_out_number }
   claim succeeds == can_buy(@list, @keys(), @shown().prices)
   claim if succeeds { settles(result, @list, @keys(), @shown().prices) }
+  claim if succeeds { charges_only_typed(result, @keys()) }
 
   reading = @reading()
   if reading.mistake is some(mistake) { fail Refusal.mistyped(mistake) }
@@ -187,6 +188,7 @@ pub fn Round.time_out(self) -> Outcome {
     == (result.paid is not none and not is_basket(@keys(), @shown().prices.labels))
   claim is_cheapest(result.cheapest, @list, @shown().prices)
   claim settles(result, @list, @keys(), @shown().prices)
+  claim charges_only_typed(result, @keys())
 
   reading = @reading()
   ends_in_number = reading.mistake is some(:unfinished)
@@ -265,6 +267,14 @@ spec fn is_fair(outcome: Outcome, list: [Need], items: [Item], prices: Prices) -
     and is_cheapest(outcome.cheapest, list, prices)
     and score.earns(outcome.points, due(paid), due(outcome.cheapest))
     and (outcome.points == score.full_marks) == (due(paid) == due(outcome.cheapest))
+}
+
+// Nobody is charged for a pack whose letter they didn't type.
+spec fn charges_only_typed(outcome: Outcome, keys: [Char]) -> Bool {
+  paid = outcome.paid else return true
+  every line in paid.lines {
+    packs_in(line) == 0 or any key in keys { key.lower_ascii() == line.label.letter }
+  }
 }
 
 spec fn due(receipt: Receipt) -> Int { amount_due(receipt.lines, receipt.coupon) }

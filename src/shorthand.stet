@@ -40,6 +40,9 @@ spec fn label_named(char: Char, labels: [Label]) -> Int? {
 // How many packs of the label at `place` the characters before `end` ask for.
 spec fn packs_asked(chars: [Char], end: Int, labels: [Label], place: Int) -> Int {
   claim result >= 0
+  claim if result > 0 {
+    0 <= place < labels.size and any char in chars { char.lower_ascii() == labels[place].letter }
+  }
 
   if not 0 < end <= chars.size { return 0 }
   is_named = label_named(chars[end - 1], labels) == place
