@@ -1,9 +1,7 @@
 # Notes
 
 ## Open questions about the spec
-- **What if the labels change while a basket is being typed?** The spec says to type it "before the next change", and also that it's charged at the prices shown at its first character. Here a late basket is still accepted at those prices, and only misses the star for beating the change. So that nobody can hold prices for ever, each list has a deadline.
-- **Is the coupon an offer?** Here it is. So the three packs in a three-for-two don't count toward the coupon's minimum spend, and the register skips a three-for-two when reaching the coupon saves more.
-- **Should a first character that comes just after a change get the old prices?** Here it gets the labels that the game drew last. They can differ from what the player saw if the key comes within about 0.15 s of a change, if the connection is slow, or if the terminal takes no output for over half a second. The screen then shows the prices that were held. A short grace period would cover most of this, but would sometimes charge prices that had left the screen.
+None.
 
 ## Rules that must always hold
 1. I'm charged the prices, pack sizes and offers that were on the screen when I typed my basket's first character.
@@ -20,9 +18,12 @@
 - The first list is always fourteen eggs and two kilos of rice. The first three lists have two products, and the last two have three.
 - A change gives one pack a new size and price, and another a new price. It also moves a three-for-two or draws a coupon, which may happen to be the same one. The mints never change.
 - While a basket is being typed, the screen goes on showing the prices that it holds. Any character starts a basket, even a space, and deleting all of it lets the prices go.
+- There's no grace period after a change. A first character holds the labels that were drawn last, and README.md gives the limit for slow terminals.
+- A late basket is accepted, at its held prices, and only misses the star. Each list has a deadline, so that nobody can hold prices for ever.
 - The notes, and NEW COUPON, compare the labels on the screen with the set that was on the screen before them, however many changes passed unseen. What changed and changed back gets no note. If no change passed during a hold, emptying the basket leaves the notes as they were.
 - A label has one note at most: "new size", or else an arrow with the change in its price, or else "offer over".
 - A basket that's mistyped or doesn't fill the list is refused with the reason, and can be mended. The clock keeps running. A mistake is named as soon as it's typed, unless it's a number that's still waiting for its letter.
+- The coupon is an offer, so packs in a 3 for 2 don't count toward its minimum spend. The register skips a 3 for 2 when reaching the coupon saves more.
 - A basket holds at most 99 of each pack, and so does the cheapest one.
 - The running total isn't shown, since working it out is the game.
 - Lost points are rounded up, so a cent over scores 99. Half as much again as the cheapest scores 0.

@@ -16,6 +16,9 @@ A shopping arithmetic race for the terminal. Type the cheapest basket that fills
 - If time runs out, what you've typed is rung up if it fills the list, without any number at the end that has no letter yet.
 - Enter and q do nothing for half a second after a receipt or the results appear, or for a second and a half if time ran out.
 
+## On a slow terminal
+There's no grace period after a change: your first character holds the labels that the game drew last. They can differ from the ones that you saw if the key comes within about 0.15 s of a change, if your connection is slow, or if your terminal takes no output for over half a second. The screen then shows the prices that were held, and Esc lets them go.
+
 ## What's proved
 For any shelves, list and basket:
 - **Typing.** A character goes on the end of the basket, deleting takes off just the last one, and starting over empties it.
@@ -29,7 +32,7 @@ For any shelves, list and basket:
 - **The game's score** is the sum of its lists' points. A list's outcome is added once, when its basket is rung up or its time runs out, and stays until the next game.
 
 ## Where the proofs stop
-They start from an edit, an Enter or an amount of time that's given to the game, and end at the receipts and points that it holds. They cover neither the keyboard nor what's drawn, so it's only tested that the held prices are the ones that were on the screen. NOTES.md says when a slow terminal can make them differ. They don't rule out a panic. That the shop can fill the list is checked at run time, whenever the cheapest basket is worked out.
+They start from an edit, an Enter or an amount of time that's given to the game, and end at the receipts and points that it holds. They cover neither the keyboard nor what's drawn, so it's only tested that the held prices, and those that the notes compare with, are the ones that were on the screen. They don't rule out a panic. That the shop can fill the list is checked at run time, whenever the cheapest basket is worked out.
 
 ## What's only tested
 - **All that's drawn.** Tests read each label's letter, size, price, badge and note, and the coupon, back from the screen after every change, with and without holds. They play whole games, and check each receipt row, score and cell of the results against the labels that were on the screen at the first character. The longest receipts are tried in the smallest window.
