@@ -13,13 +13,16 @@ None.
 7. A label's note tells me how it differs from the label that I saw before it.
 8. One doubled Enter never takes me past a receipt or the results.
 9. I'm never charged for a pack whose letter I didn't type.
+10. In rush hour, my clock is always 90 seconds, plus what my receipts earned, less what they lost and the time that I spent shopping, and never below zero.
+11. A saved run leaves its table only when five others rank above it.
+12. Rush hour charges and scores a basket just as the ordinary game does.
 
 ## Other rules
-- The first list is always fourteen eggs and two kilos of rice. The first three lists have two products, and the last two have three.
+- The first list is always fourteen eggs and two kilos of rice. The first three lists have two products, and later ones have three.
 - A change gives one pack a new size and price, and another a new price. It also moves a three-for-two or draws a coupon, which may happen to be the same one. The mints never change.
 - While a basket is being typed, the screen goes on showing the prices that it holds. Any character starts a basket, even a space, and deleting all of it lets the prices go.
 - There's no grace period after a change. A first character holds the labels that were drawn last, and README.md gives the limit for slow terminals.
-- A late basket is accepted, at its held prices, and only misses the star. Each list has a deadline, so that nobody can hold prices for ever.
+- A late basket is accepted, at its held prices, and only misses the star. Each list has a deadline, which in rush hour is the run's clock, so that nobody can hold prices for ever.
 - The notes, and NEW COUPON, compare the labels on the screen with the set that was on the screen before them, however many changes passed unseen. What changed and changed back gets no note. If no change passed during a hold, emptying the basket leaves the notes as they were.
 - A label has one note at most: "new size", or else an arrow with the change in its price, or else "offer over".
 - A basket that's mistyped or doesn't fill the list is refused with the reason, and can be mended. The clock keeps running. A mistake is named as soon as it's typed, unless it's a number that's still waiting for its letter.
@@ -33,4 +36,13 @@ None.
 - A receipt that's too long for the window is drawn without its border and title, so that it keeps every row.
 - The clock, which also times those pauses, stops while the game is suspended, while a busy machine holds it up, and while its window is too small. In a window that's too small, the game's keys do nothing, even q, and Ctrl-C quits.
 - Pasted text is ignored. Outside a pause, the q key quits from the rules, a receipt or the results.
-- Playing again moves on to the next shop number. Nothing is saved.
+- Playing again moves on to the next shop number, in the same kind of game. The ordinary game neither reads nor saves the scores file.
+- The r key only switches games on the rules screen.
+- Rush hour's first five lists are the shop's ordinary ones, with the same labels. A seed gives the same lists and labels however they're played.
+- Time is counted in beats of a tenth of a second, so the time that's taken for a list can be off by up to one beat.
+- A receipt gives its whole loss, even if the clock had less than that left.
+- A basket that's rung up because the clock ran out neither earns nor loses time, and has no star even if the labels never changed. It counts among the run's baskets, as one that scored 0 does. A list with no sale doesn't.
+- The score to beat is the points of the best run at this pace. The file is read for it each time that rush hour is chosen.
+- The results show the table as it was when the run's last receipt appeared. They say so if the run scored 0 or didn't get in.
+- An empty scores file means no runs yet, as a missing one does.
+- A save waits up to five seconds for another game's, and the screen and keys wait with it. A run that couldn't be saved isn't tried again, but the next run is.
