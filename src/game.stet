@@ -7,6 +7,9 @@ import ./shop { Need, Prices }
 // How many products each list has.
 pub const list_sizes: List<Size> = [2, 2, 2, 3, 3]
 
+// A list's time runs out after this many sets of labels.
+pub const boards_per_round = 6
+
 const first_list: List<Need> = [
   Need { product: :eggs, amount: 14 },
   Need { product: :rice, amount: 2000 },
@@ -36,6 +39,9 @@ pub type Game {
     :receipt(outcome) => @outcomes.size <= list_sizes.size and @outcomes.last() == outcome
     :finished => @outcomes.size == list_sizes.size
   }
+
+  // A list lasts for six sets of labels.
+  claim if @phase is :shopping(current) { current.time_limit == current.change_interval * 6 }
 
   // The rules and the shopping screen have no pause.
   claim if @phase is :welcome | :shopping(_) { @pause_left <= 0s }
@@ -80,7 +86,7 @@ pub fn Game.is_paused(self) -> Bool { @pause_left > 0s }
 
 pub fn Game.pass_time(edit self, time: Duration) {
   claim if old @phase is :shopping(before) {
-    if before.elapsed + time >= before.change_interval * round.boards_per_round {
+    if before.elapsed + time >= before.time_limit {
       has_scored(self, old @outcomes, before)
     } else {
       @outcomes == old @outcomes
@@ -184,7 +190,7 @@ fn Game.start_round(edit self) {
   number = @outcomes.size
   var rng = random.stream(@seed, number)
   list = if number == 0 { copy first_list } else { dealer.new_list(edit rng, list_sizes[number]) }
-  @phase = :shopping(Round.new(list, @change_interval, rng))
+  @phase = :shopping(Round.new(list, @change_interval, @change_interval * boards_per_round, rng))
 }
 
 fn Game.finish_round(edit self, take outcome: Outcome, pause: Duration) {

@@ -9,9 +9,6 @@ import ./score { Points }
 import ./shop { Need, Prices, is_lettered }
 import ./shorthand { Mistake, Reading, asks_for, is_basket, is_basket_so_far }
 
-// A list's time runs out after this many sets of labels.
-pub const boards_per_round = 6
-
 // One set of labels. `before` is the set that it replaces on the screen, however many passed
 // unseen, so that the changes can be pointed out.
 pub data Board { number: Size, prices: Prices, before: Prices }
@@ -22,6 +19,7 @@ pub data Draft { text: Text, board: Board }
 pub type Round {
   pub readonly list: List<Need>,
   pub readonly change_interval: Duration,
+  pub readonly time_limit: Duration,
   pub readonly elapsed: Duration = 0s,
   pub readonly live: Board,
   pub readonly draft: Draft? = none,
@@ -72,13 +70,19 @@ pub fn Outcome.has_star(self) -> Bool { @beat_the_change and @points >= score.st
 // Why the register won't take a basket.
 pub type Refusal = mistyped(Mistake) | still_needs(List<Need>)
 
-pub fn Round.new(take list: List<Need>, change_interval: Duration, take rng: Rng) -> Round {
+pub fn Round.new(
+  take list: List<Need>,
+  change_interval: Duration,
+  time_limit: Duration,
+  take rng: Rng,
+) -> Round {
   proved require list.size <= dealer.max_products
   claim result.list == old list and result.draft is none
   claim result.live.before == result.live.prices
 
   prices = dealer.new_prices(edit rng, list)
-  Round { list, change_interval, live: Board { number: 0, prices, before: prices }, rng }
+  live = Board { number: 0, prices, before: prices }
+  Round { list, change_interval, time_limit, live, rng }
 }
 
 // The board on the screen, which stays as it is while a basket is being typed.
@@ -91,15 +95,17 @@ pub fn Round.shown(self) -> Board {
 // Whether the labels have changed since the basket's first character.
 pub fn Round.is_late(self) -> Bool { @shown().number != @live.number }
 
-pub fn Round.time_left(self) -> Duration { @change_interval * boards_per_round - @elapsed }
+pub fn Round.time_left(self) -> Duration { @time_limit - @elapsed }
 
 pub fn Round.time_to_change(self) -> Duration { @change_interval * (@live.number + 1) - @elapsed }
 
-pub fn Round.is_last_board(self) -> Bool { @live.number + 1 >= boards_per_round }
+// Whether time runs out before the labels can change again.
+pub fn Round.is_last_board(self) -> Bool { @change_interval * (@live.number + 1) >= @time_limit }
 
 pub fn Round.pass_time(edit self, time: Duration) {
   claim @draft == old @draft and @list == old @list
   claim @elapsed == old @elapsed + time and @change_interval == old @change_interval
+  claim @time_limit == old @time_limit
   claim if (old self).is_last_board() { @live == old @live }
 
   seen = @shown().prices

@@ -7,7 +7,9 @@ const shopping = [Need { product: :eggs, amount: 14 }, Need { product: :rice, am
 // This fills the list whatever the pack sizes are.
 const plenty = "2c 2f"
 
-fn new_round(seed: Int) -> Round { Round.new(copy shopping, interval, random.new(seed)) }
+fn new_round(seed: Int, time_limit: Duration = 6 * interval) -> Round {
+  Round.new(copy shopping, interval, time_limit, random.new(seed))
+}
 
 fn Round.type_text(edit self, text: Str) {
   for char in text.chars { @type_char(char) }
@@ -27,6 +29,20 @@ test "the labels change on the beat, and stop when time is up" {
   expect round.shown().prices != first and round.shown().before == first
   round.pass_time(5 * interval)
   expect round.shown().number == 5 and round.time_left() == 0s
+}
+
+test "with more time the same labels go on changing, but not at the moment that it's up" {
+  (time_limit, last) = each((88s, 10), (88s + 100ms, 11), (90s, 11))
+  var long = new_round(1, time_limit), usual = new_round(1)
+  for _ in 0..6 {
+    expect long.shown() == usual.shown()
+    long.pass_time(interval)
+    usual.pass_time(interval)
+  }
+
+  expect long.shown().number == 6 and long.shown().prices != usual.shown().prices
+  long.pass_time(long.time_left())
+  expect long.shown().number == last
 }
 
 test "the cheapest basket gets full marks, even if the labels change as it's typed" (seed: u32) {

@@ -1,8 +1,8 @@
 // The screens at each end of a game: the rules, and the results.
 import extra/term_ui as ui
 import extra/tui { Run, Style }
-import ./game { Game, list_sizes }
-import ./round { Outcome, boards_per_round }
+import ./game { Game, boards_per_round, list_sizes }
+import ./round { Outcome }
 import ./score { full_marks, star_points }
 import ./shop { money }
 import ./styles { accent, bold, good, muted, plain }
