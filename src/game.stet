@@ -1,13 +1,15 @@
-// A whole game: five shopping lists, each followed by its receipt.
+// A whole game: shopping lists, each followed by its receipt. The ordinary game has five, and rush
+// hour goes on until its clock runs out.
 import random
 import ./dealer
 import ./round { Outcome, Refusal, Round, can_buy, settles }
+import ./rush { Race, is_lap_for }
 import ./shop { Need, Prices }
 
-// How many products each list has.
+// How many products each list has. Rush hour's later lists have as many as the shelves can hold.
 pub const list_sizes: List<Size> = [2, 2, 2, 3, 3]
 
-// A list's time runs out after this many sets of labels.
+// In the ordinary game, a list's time runs out after this many sets of labels.
 pub const boards_per_round = 6
 
 const first_list: List<Need> = [
@@ -26,6 +28,8 @@ pub type Phase = welcome | shopping(Round) | receipt(Outcome) | finished
 pub type Game {
   pub readonly seed: u32,
   pub readonly change_interval: Duration,
+  // This is none in the ordinary game.
+  pub readonly race: Race? = none,
   pub readonly phase: Phase = :welcome,
   pub readonly outcomes: List<Outcome> = [],
   // Why the last Enter didn't ring up the basket, until that's edited.
@@ -35,13 +39,27 @@ pub type Game {
   // There's one outcome for each list, and the receipt on the screen is the one that was scored.
   claim match @phase {
     :welcome => @outcomes.is_empty()
-    :shopping(_) => @outcomes.size < list_sizes.size
-    :receipt(outcome) => @outcomes.size <= list_sizes.size and @outcomes.last() == outcome
-    :finished => @outcomes.size == list_sizes.size
+    :shopping(_) => not @is_over()
+    :receipt(outcome) => @outcomes.last() == outcome
+    :finished => @is_over()
   }
 
-  // A list lasts for six sets of labels.
-  claim if @phase is :shopping(current) { current.time_limit == current.change_interval * 6 }
+  claim if @race is none { @outcomes.size <= list_sizes.size }
+
+  // In rush hour, each receipt has changed the clock once, by what its basket was worth.
+  claim if @race is some(race) {
+    race.laps.size == @outcomes.size
+      and every at in 0..@outcomes.size { is_lap_for(race.laps[at], @outcomes[at], at) }
+  }
+
+  // A list lasts for what's left on rush hour's clock, or else for six sets of labels.
+  claim if @phase is :shopping(current) {
+    if @race is some(race) {
+      current.time_limit == race.left and current.elapsed < race.left
+    } else {
+      current.time_limit == current.change_interval * 6
+    }
+  }
 
   // The rules and the shopping screen have no pause.
   claim if @phase is :welcome | :shopping(_) { @pause_left <= 0s }
@@ -55,9 +73,23 @@ pub type Edit = add(Char) | delete | start_over
 
 pub fn Game.new(seed: u32, change_interval: Duration) -> Game { Game { seed, change_interval } }
 
+// Changes between the ordinary game and rush hour, if the game hasn't begun.
+pub fn Game.switch_mode(edit self) {
+  claim if old @phase is not :welcome { identical(self, old self) }
+
+  if @phase is :welcome {
+    @race = if @race is none { Race.new() } else { none }
+  }
+}
+
+// Whether the last list has been rung up, or has run out of time.
+pub fn Game.is_over(self) -> Bool {
+  if @race is some(race) { race.is_over() } else { @outcomes.size >= list_sizes.size }
+}
+
 pub fn Game.score(self) -> Int {
   claim result == points_of(@outcomes)
-  claim 0 <= result <= 500
+  claim 0 <= result and if @race is none { result <= 500 }
 
   @outcomes.sum(outcome => outcome.points)
 }
@@ -79,6 +111,14 @@ spec fn has_scored(game: Game, earlier: [Outcome], played: Round) -> Bool {
     }
 }
 
+// Whether rush hour has added one lap to its earlier ones, which took this long.
+spec fn has_lapped(race: Race?, earlier: Race?, shopped: Duration) -> Bool {
+  before = earlier else return race is none
+  race is some(after)
+    and before.laps.is_prefix_of(after.laps)
+    and after.laps.last()?.shopped == shopped
+}
+
 pub fn Game.stars(self) -> Size { @outcomes.count(outcome => outcome.has_star()) }
 
 // Whether a receipt or the results have only just appeared, so that no key may leave them.
@@ -88,14 +128,18 @@ pub fn Game.pass_time(edit self, time: Duration) {
   claim if old @phase is :shopping(before) {
     if before.elapsed + time >= before.time_limit {
       has_scored(self, old @outcomes, before)
+        and has_lapped(@race, old @race, before.elapsed + time)
+        and if @race is not none { @is_over() }
     } else {
       @outcomes == old @outcomes
+        and @race == old @race
         and @phase is :shopping(after)
         and after.list == before.list
         and after.draft == before.draft
+        and after.elapsed == before.elapsed + time
     }
   } else {
-    @outcomes == old @outcomes and identical(@phase, old @phase)
+    @outcomes == old @outcomes and @race == old @race and identical(@phase, old @phase)
   }
 
   claim if old @phase is :shopping(_) and @phase is :receipt(_) { @pause_left == 1500ms }
@@ -104,12 +148,14 @@ pub fn Game.pass_time(edit self, time: Duration) {
   if @is_paused() { @pause_left -= time }
   if edit @phase is :shopping(current) {
     current.pass_time(time)
-    if current.time_left() <= 0s { @finish_round(current.time_out(), pause_after_time_out) }
+    if current.time_left() <= 0s {
+      @finish_round(current.time_out(), current.elapsed, pause_after_time_out)
+    }
   }
 }
 
 pub fn Game.edit_basket(edit self, change: Edit) {
-  claim @outcomes == old @outcomes and @pause_left == old @pause_left
+  claim @outcomes == old @outcomes and @race == old @race and @pause_left == old @pause_left
   claim if old @phase is :shopping(before) {
     @phase is :shopping(after)
       and after.keys() == edited(before.keys(), change)
@@ -151,13 +197,18 @@ pub fn Game.confirm(edit self) {
 
   claim if old @phase is :shopping(before) {
     if can_buy(before.list, before.keys(), before.shown().prices) {
-      has_scored(self, old @outcomes, before)
+      has_scored(self, old @outcomes, before) and has_lapped(@race, old @race, before.elapsed)
     } else {
-      @outcomes == old @outcomes and identical(@phase, old @phase) and @refusal is not none
+      @outcomes == old @outcomes
+        and @race == old @race
+        and identical(@phase, old @phase)
+        and @refusal is not none
     }
   } else if old @pause_left <= 0s {
     @outcomes == (if old @phase is :finished { [] } else { old @outcomes })
-      and if @phase is :shopping(next) { next.draft is none } else { true }
+      and (@race is none) == (old @race is none)
+      and (old @phase is :finished or @race == old @race)
+      and if @phase is :shopping(next) { next.draft is none and next.elapsed == 0s } else { true }
   }
 
   if @is_paused() { return }
@@ -169,15 +220,16 @@ pub fn Game.confirm(edit self) {
         return
       }
 
-      @finish_round(outcome, pause_after_enter)
+      @finish_round(outcome, current.elapsed, pause_after_enter)
     }
-    :receipt(_) if @outcomes.size < list_sizes.size => @start_round()
+    :receipt(_) if not @is_over() => @start_round()
     :receipt(_) => {
       @phase = :finished
       @pause_left = pause_after_enter
     }
     :finished => {
-      self = Game.new(@seed +% 1, @change_interval)
+      race = @race.map(_ => Race.new())
+      self = Game { seed: @seed +% 1, change_interval: @change_interval, race }
       @start_round()
     }
   }
@@ -185,18 +237,21 @@ pub fn Game.confirm(edit self) {
 
 // Each list has its own generator, so a seed gives the same shop however quickly it's played.
 fn Game.start_round(edit self) {
-  proved require @outcomes.size < list_sizes.size and not @is_paused()
+  proved require not @is_over() and not @is_paused()
 
   number = @outcomes.size
   var rng = random.stream(@seed, number)
-  list = if number == 0 { copy first_list } else { dealer.new_list(edit rng, list_sizes[number]) }
-  @phase = :shopping(Round.new(list, @change_interval, @change_interval * boards_per_round, rng))
+  size = list_sizes.get(number) else dealer.max_products
+  list = if number == 0 { copy first_list } else { dealer.new_list(edit rng, size) }
+  time_limit = @race?.left else @change_interval * boards_per_round
+  @phase = :shopping(Round.new(list, @change_interval, time_limit, rng))
 }
 
-fn Game.finish_round(edit self, take outcome: Outcome, pause: Duration) {
+fn Game.finish_round(edit self, take outcome: Outcome, shopped: Duration, pause: Duration) {
   proved require @phase is :shopping(_)
 
   @refusal = none
+  if edit @race is some(race) { race.finish_list(outcome, shopped) }
   @outcomes.push(outcome)
   @phase = :receipt(outcome)
   @pause_left = pause
