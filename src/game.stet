@@ -119,6 +119,9 @@ spec fn has_lapped(race: Race?, earlier: Race?, shopped: Duration) -> Bool {
     and after.laps.last()?.shopped == shopped
 }
 
+// How many baskets were rung up, whatever they scored.
+pub fn Game.baskets(self) -> Size { @outcomes.count(outcome => outcome.paid is not none) }
+
 pub fn Game.stars(self) -> Size { @outcomes.count(outcome => outcome.has_star()) }
 
 // Whether a receipt or the results have only just appeared, so that no key may leave them.

@@ -11,6 +11,7 @@ import ./view
 
 // A shopping arithmetic race: type the cheapest basket while the labels keep changing.
 data Options {
+  rush: Bool,            // start with rush hour chosen
   seconds: Seconds = 8,  // change the labels every N seconds
   seed: u32?,            // play shop number N, which is the same every time
 }
@@ -45,6 +46,7 @@ fn main() -> u8 {
   options = cli.read<Options>("beat-the-prices") catch e { return cli.report(e) }
   seed = options.seed else u32(Random.below(random_shops))
   var state = Game.new(seed, 1s * options.seconds)
+  if options.rush { state.switch_mode() }
   ending = run_on_screen(edit state) catch e {
     return io.report(1, "beat-the-prices: can't use the terminal: {e}")
   }

@@ -57,6 +57,14 @@ test "the options set the shop and the pace" {
   expect main() == 0 and Stdout.out.contains("--seed 42")
 }
 
+test "--rush starts with rush hour chosen" {
+  run_as_written()
+  Env.arguments = ["--rush", "--seed", "42"]
+  Stdin.after(1s, "\r")
+  Stdin.after(2s, "\x03")
+  expect main() == 130 and Stdout.out.contains("90s on the clock")
+}
+
 test "a pace of no seconds is refused" {
   run_as_written()
   Env.arguments = ["--seconds", "0"]

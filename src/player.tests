@@ -66,3 +66,10 @@ pub fn Play.go_to_list(edit self, number: Int) -> Text {
 
   @go_on()
 }
+
+// Chooses rush hour on the rules screen, and starts its first list.
+pub fn Play.rush(seed: u32, interval: Duration = 8s) -> Play {
+  var play = Play.new(seed, interval)
+  _ = play.press("r\r")
+  play
+}

@@ -13,8 +13,9 @@ import ./styles { bad, bold, good, muted, plain }
 // two for what's spare.
 const other_rows = 6
 
-pub fn show(outcome: Outcome) {
-  verdict(outcome)
+// `clock_ran_out` is for rush hour, whose clock may run out before the labels have changed.
+pub fn show(outcome: Outcome, clock_ran_out: Bool = false) {
+  verdict(outcome, clock_ran_out)
   ui.with_size((_, rows) => ui.row(() => {
     if outcome.paid is some(paid) {
       receipt_column("Yours", paid, outcome.list, rows)
@@ -26,7 +27,7 @@ pub fn show(outcome: Outcome) {
   }))
 }
 
-fn verdict(outcome: Outcome) {
+fn verdict(outcome: Outcome, clock_ran_out: Bool) {
   paid = outcome.paid else {
     ui.label("Time's up! 0 points", style: bad)
     reason = outcome.mistake.map(mistake => "Basket mistyped. {mistake.message()}")
@@ -43,6 +44,8 @@ fn verdict(outcome: Outcome) {
 
   if outcome.left_out_number {
     ui.label("Time ran out, so the number at the end was left out.", style: muted)
+  } else if clock_ran_out {
+    ui.label("Time ran out, so your basket was rung up at the prices that you held.", style: muted)
   } else if outcome.has_star() {
     ui.label("★ You beat the change.", style: styles.offer)
   } else if outcome.beat_the_change {

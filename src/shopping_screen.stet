@@ -9,10 +9,10 @@ import ./styles { accent, bad, bold, good, muted }
 const change_warning = 2s
 const deadline_warning = 10s
 
-pub fn show(current: Round, refusal: Refusal?) {
+pub fn show(current: Round, refusal: Refusal?, is_rush: Bool) {
   reading = current.reading()
   ui.column(gap: 1, () => {
-    countdown(current)
+    countdown(current, is_rush)
     shelves.show(current.list, current.shown(), reading.items)
     ui.column(() => {
       ui.panel("Basket", padding: (1, 0), () => typed_line(current.typed()))
@@ -29,15 +29,21 @@ pub fn show(current: Round, refusal: Refusal?) {
   })
 }
 
-fn countdown(current: Round) {
+// In rush hour the list's time is the run's clock, and no set of labels is the last.
+fn countdown(current: Round, is_rush: Bool) {
   to_change = current.time_to_change()
   style = if to_change <= change_warning { bad } else { accent }
   ui.row(gap: 2, () => {
-    event = if current.is_last_board() { "Last prices end" } else { "Labels change" }
+    event = if current.is_last_board() and not is_rush {
+      "Last prices end"
+    } else {
+      "Labels change"
+    }
+
     ui.label("{event} in {whole_seconds(to_change)}s", style: style, width: :fixed(24))
     ui.progress_bar(to_change.ms(), current.change_interval.ms(), style: style)
     ui.label(
-      "{whole_seconds(current.time_left())}s for this list",
+      "{whole_seconds(current.time_left())}s {if is_rush { "on the clock" } else { "for this list" }}",
       style: if current.time_left() <= deadline_warning { bad } else { bold },
       align: :right,
       width: :fixed(20),
@@ -45,7 +51,7 @@ fn countdown(current: Round) {
   })
 }
 
-fn whole_seconds(time: Duration) -> Int { time.ms().ceil_div(1000) }
+pub fn whole_seconds(time: Duration) -> Int { time.ms().ceil_div(1000) }
 
 // A line that's too long scrolls, so that its end stays in sight.
 fn typed_line(text: Str) {

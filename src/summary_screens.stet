@@ -11,21 +11,13 @@ pub fn welcome(change_interval: Duration) {
   pace = change_interval.seconds()
   ui.column(gap: 1, () => {
     ui.label("You need fourteen eggs and two kilos of rice. Spend as little as you can.", bold)
-    topic("Shop", accent, """
-      Type a label's letter to take that pack, or a number first for more:
-      3a d is three of a and one of d. Enter rings it up.
-      Buying more than you need is fine, and is sometimes cheaper.
-      """)
+    shop_topic()
     topic("Race", accent, """
       The labels change every {pace}s, and you have {pace * boards_per_round}s for each list.
       You pay the prices shown when you type your first character.
       Ring up {star_points} points or more before they change again for a ★
       """)
-    topic("3 for 2", styles.offer, "Take three of the same pack, and one is free.")
-    topic("Coupon", styles.coupon, """
-      Money off if you spend enough. Packs in a 3 for 2 don't count
-      toward it, and the register uses whichever saves you more.
-      """)
+    offer_topics()
     topic("Score", good, """
       {full_marks} points for the cheapest possible basket, less 2 for each 1%
       that you pay over it. There are {list_sizes.size} lists.
@@ -33,7 +25,23 @@ pub fn welcome(change_interval: Duration) {
   })
 }
 
-fn topic(title: Str, style: Style, text: Str) {
+pub fn shop_topic() {
+  topic("Shop", accent, """
+    Type a label's letter to take that pack, or a number first for more:
+    3a d is three of a and one of d. Enter rings it up.
+    Buying more than you need is fine, and is sometimes cheaper.
+    """)
+}
+
+pub fn offer_topics() {
+  topic("3 for 2", styles.offer, "Take three of the same pack, and one is free.")
+  topic("Coupon", styles.coupon, """
+    Money off if you spend enough. Packs in a 3 for 2 don't count
+    toward it, and the register uses whichever saves you more.
+    """)
+}
+
+pub fn topic(title: Str, style: Style, text: Str) {
   ui.row(() => {
     ui.label(title, style, width: :fixed(10))
     ui.text(text, width: :fill)

@@ -3,6 +3,7 @@ import bytes { encode_to, try_decode }
 import extra/term_ui as ui
 import ./game { Game, list_sizes }
 import ./receipt_screen
+import ./rush_screens
 import ./shopping_screen
 import ./styles { accent, badge, muted }
 import ./summary_screens
@@ -50,7 +51,7 @@ fn page(state: Game, rows: Size) {
   ui.column(width: :fixed(columns), height: :fixed(rows), () => {
     title_bar(state)
     ui.column(height: :fill, padding: (1, 0), () => {
-      ui.label("")
+      top_row(state)
       ui.column(height: :fill, () => screen(state))
       ui.label(key_help(state), style: muted)
     })
@@ -62,23 +63,39 @@ fn title_bar(state: Game) {
   ui.row(padding: (1, 0), style: badge(accent), () => {
     ui.label("BEAT THE PRICE CHANGES", width: :fill)
     if state.phase is not :welcome {
-      ui.label("List {number} of {list_sizes.size}   Score {state.score()}   ★ {state.stars()}")
+      list = if state.race is none { "{number} of {list_sizes.size}" } else { "{number}" }
+      ui.label("List {list}   Score {state.score()}   ★ {state.stars()}")
     }
   })
 }
 
+// The longest receipt needs every row below this one, so rush hour uses the gap under the title.
+fn top_row(state: Game) {
+  if state.phase is :shopping(_) and state.race is some(race) {
+    rush_screens.target_row(race)
+  } else if state.phase is :receipt(_) and state.race?.laps.last() is some(lap) {
+    rush_screens.lap_row(lap)
+  } else {
+    ui.label("")
+  }
+}
+
 fn screen(state: Game) {
+  is_rush = state.race is not none
   match state.phase {
+    :welcome if is_rush => rush_screens.welcome(state.change_interval)
     :welcome => summary_screens.welcome(state.change_interval)
-    :shopping(current) => shopping_screen.show(current, state.refusal)
-    :receipt(outcome) => receipt_screen.show(outcome)
+    :shopping(current) => shopping_screen.show(current, state.refusal, is_rush)
+    :receipt(outcome) => receipt_screen.show(outcome, state.race?.laps.last()?.before == 0s)
+    :finished if is_rush => rush_screens.results(state)
     :finished => summary_screens.results(state)
   }
 }
 
 fn key_help(state: Game) -> Str {
   match state.phase {
-    :welcome => "Enter start   q quit"
+    :welcome if state.race is none => "Enter start   r rush hour   q quit"
+    :welcome => "Enter start   r ordinary game   q quit"
     :shopping(_) => "Enter ring it up   Backspace delete   Esc start over   Ctrl-C quit"
     :receipt(_) => "Enter go on   q quit"
     :finished => "Enter play again   q quit"
@@ -90,6 +107,7 @@ fn handle_keys(edit state: Game) {
     match event {
       :key(:enter, _) => state.confirm()
       :key(:char(char), :plain) if state.phase is :shopping(_) => state.edit_basket(:add(char))
+      :key(:char('r'), :plain) => state.switch_mode()
       // Some terminals send Backspace as Ctrl-H.
       :key(:backspace, _) | :key(:char('h'), :ctrl) => state.edit_basket(:delete)
       :key(:escape, _) | :key(:char('u'), :ctrl) => state.edit_basket(:start_over)
