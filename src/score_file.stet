@@ -1,0 +1,62 @@
+// The file that keeps rush hour's best runs, with a table for each pace.
+import io
+import json { Json }
+import ./best_runs { Run, Table, is_added, keeps_the_best }
+
+// Full tables for all 3,600 paces take less than 2 MB, so a larger file than this is someone
+// else's, and mustn't be allowed to fill the memory.
+const max_bytes = 16 << 20
+
+// The screen waits for a save, so that can't wait for another game's for ever.
+const longest_wait = 5s
+
+// The keys are values of --seconds. The field has no default, and the game's name, so that no other
+// program's JSON can pass for it.
+data Scores { tables: Map<Int, Table> }
+
+Scores is Json {
+  is_saved = true
+  tables as "beat_the_prices_tables"
+}
+
+// The file holds something other than this game's tables.
+pub data NotScores {}
+
+// `place` is the new run's position, if it got in.
+pub data Saved { best: Table, place: Size? }
+
+pub fn load(path: Path, pace: Int) -> Table {
+  contents = io.read(path, max_bytes) catch io.Error { reason: :missing, .. } { return Table.new() }
+  parse(contents).table_for(pace)
+}
+
+// Adds a run to the table as it is now, which other games may have changed. If this fails, the file
+// stays as it was.
+pub fn save(path: Path, pace: Int, run: Run) -> Saved {
+  var saved: Saved? = none
+  io.update(path, max_bytes, longest_wait, contents => {
+    var scores = parse(contents else [])
+    place = scores.add(pace, run)
+    saved = Saved { best: scores.table_for(pace), place }
+    json.encode(scores).into_bytes()
+  })
+
+  saved else panic("an update that succeeds has called its function")
+}
+
+fn parse(contents: [u8]) -> Scores {
+  if contents.is_empty() { return Scores { tables: Map() } }
+  json.decode_saved<Scores>(contents) catch _ { fail NotScores {} }
+}
+
+fn Scores.table_for(self, pace: Int) -> Table { @tables.get(pace) else Table.new() }
+
+fn Scores.add(edit self, pace: Int, run: Run) -> Size? {
+  claim is_added((old self).table_for(pace).runs, run, result, @table_for(pace).runs)
+  claim keeps_the_best((old self).table_for(pace).runs, run, @table_for(pace).runs)
+  claim every other: Int {
+    other == pace or @tables.get(other) == (old @tables).get(other)
+  }
+
+  @tables.get_or_insert(pace, Table.new()).add(run)
+}
