@@ -8,12 +8,16 @@ pub data Run { points: Int, baskets: Size, stars: Size, shop: u32 } where points
 
 // The best run comes first, and of two that tie, the earlier one does.
 pub type Table { pub readonly runs: List<Run> }
-  claim @runs.size <= 5
-  claim every low in 0..@runs.size {
+  // allow(slow-guard): a file's runs are only compared if there are five or fewer.
+  claim @runs.size <= 5 and every low in 0..@runs.size {
     every high in 0..low { not beats(@runs[low], @runs[high]) }
   }
 
 pub Table is Json
+
+// What a game was told of its table. `best` is none if that couldn't be read, and `place` is where
+// the run that has just ended got in. `problem` says why the file couldn't be read or saved.
+pub data Standings { best: Table? = none, place: Size? = none, problem: Text? = none }
 
 pub fn Table.new() -> Table { Table { runs: [] } }
 

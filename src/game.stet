@@ -1,6 +1,7 @@
 // A whole game: shopping lists, each followed by its receipt. The ordinary game has five, and rush
 // hour goes on until its clock runs out.
 import random
+import ./best_runs { Standings }
 import ./dealer
 import ./round { Outcome, Refusal, Round, can_buy, settles }
 import ./rush { Race, is_lap_for }
@@ -34,6 +35,8 @@ pub type Game {
   pub readonly outcomes: List<Outcome> = [],
   // Why the last Enter didn't ring up the basket, until that's edited.
   pub readonly refusal: Refusal? = none,
+  // Rush hour's table of best runs, once it's been fetched for the results.
+  pub readonly standings: Standings? = none,
   pause_left: Duration = 0s,
 }
   // There's one outcome for each list, and the receipt on the screen is the one that was scored.
@@ -85,6 +88,17 @@ pub fn Game.switch_mode(edit self) {
 // Whether the last list has been rung up, or has run out of time.
 pub fn Game.is_over(self) -> Bool {
   if @race is some(race) { race.is_over() } else { @outcomes.size >= list_sizes.size }
+}
+
+// Whether a run has ended, and is waiting to be saved and ranked.
+pub fn Game.needs_standings(self) -> Bool {
+  @race is not none and @is_over() and @standings is none
+}
+
+pub fn Game.set_standings(edit self, take standings: Standings) {
+  claim identical(self, Game { ..old self, standings: old standings })
+
+  @standings = standings
 }
 
 pub fn Game.score(self) -> Int {

@@ -4,14 +4,17 @@
 import cli
 import io
 import screen_io { ScreenIo }
+import settings
 import terminal
 import extra/term_ui as ui
 import ./game { Game }
+import ./scorekeeper
 import ./view
 
 // A shopping arithmetic race: type the cheapest basket while the labels keep changing.
 data Options {
   rush: Bool,            // start with rush hour chosen
+  scores: cli.File?,     // keep rush hour's best runs in FILE, and not in ~/.beat-the-prices-scores
   seconds: Seconds = 8,  // change the labels every N seconds
   seed: u32?,            // play shop number N, which is the same every time
 }
@@ -30,10 +33,11 @@ const time_to_stop = 5s
 const screen_options = ui.Options { uses_alt: false, uses_mouse: false }
 
 // Takes over the terminal, runs the view until it ends, and then puts the terminal back.
-fn run_on_screen(edit state: Game) -> ui.Ending {
+fn run_on_screen(edit state: Game, scores: Path?) -> ui.Ending {
   (ending, received) = terminal.full_screen(time_to_stop, screen => with ScreenIo = screen.io() {
     ui.run(edit state, screen_options, (edit draft, edit provider) => with ui.View = edit provider {
       view.show(edit draft)
+      scorekeeper.keep_up(scores, edit draft)
     })
   })
 
@@ -42,12 +46,18 @@ fn run_on_screen(edit state: Game) -> ui.Ending {
   ending
 }
 
+// Without a usable home folder the game can still be played, and its results say what's wrong.
+fn scores_path(options: Options) -> Path? {
+  if options.scores is some(file) { return file.path() }
+  settings.path("HOME/.beat-the-prices-scores") catch _ { none }
+}
+
 fn main() -> u8 {
   options = cli.read<Options>("beat-the-prices") catch e { return cli.report(e) }
   seed = options.seed else u32(Random.below(random_shops))
   var state = Game.new(seed, 1s * options.seconds)
   if options.rush { state.switch_mode() }
-  ending = run_on_screen(edit state) catch e {
+  ending = run_on_screen(edit state, scores_path(options)) catch e {
     return io.report(1, "beat-the-prices: can't use the terminal: {e}")
   }
 

@@ -1,10 +1,12 @@
 // What only rush hour shows: its rules, each list's target, what a receipt earned, and its results.
 import extra/term_ui as ui
+import extra/tui { Style }
+import ./best_runs { Standings, table_size }
 import ./game { Game }
 import ./rush { Lap, Race }
 import ./score { full_marks, star_points }
 import ./shopping_screen { whole_seconds }
-import ./styles { accent, bad, bold, good, muted }
+import ./styles { accent, bad, bold, good, muted, plain }
 import ./summary_screens { offer_topics, shop_topic, topic }
 
 pub fn welcome(change_interval: Duration) {
@@ -50,6 +52,45 @@ pub fn results(state: Game) {
       ui.label("{points}, {baskets} and {stars} in shop {state.seed}", bold)
     })
 
+    if state.standings is some(standings) {
+      title = "Best runs with --seconds {state.change_interval.seconds()}"
+      ui.panel(title, padding: (1, 0), () => table_rows(standings))
+      save_notice(standings, state.score())
+    }
+
     ui.label("To play this shop again, start with --rush --seed {state.seed}", muted)
   })
+}
+
+fn table_rows(standings: Standings) {
+  best = standings.best else return ui.label("They can't be read.", muted)
+  if best.runs.is_empty() { return ui.label("No runs yet.", muted) }
+
+  table_row("", ["Points", "Baskets", "Stars", "Shop"], "", muted)
+  for at, run in best.runs {
+    cells = ["{run.points}", "{run.baskets}", "{run.stars}", "{run.shop}"]
+    (mark, style) = if standings.place == at { ("← this run", good) } else { ("", plain) }
+    table_row("{at + 1}.", cells, mark, style)
+  }
+}
+
+fn table_row(position: Str, cells: [Str], mark: Str, style: Style) {
+  ui.row(gap: 2, style: style, () => {
+    ui.label(position, width: :fixed(2))
+    for cell in cells { ui.label(cell, align: :right, width: :fixed(12)) }
+    ui.label(mark)
+  })
+}
+
+fn save_notice(standings: Standings, points: Int) {
+  if standings.problem is some(problem) {
+    ui.column(() => {
+      ui.label("This run wasn't saved:", bad)
+      ui.label(problem)
+    })
+  } else if points == 0 {
+    ui.label("This run wasn't saved, since it scored 0.")
+  } else if standings.place is none {
+    ui.label("This run didn't get into the best {table_size}.")
+  }
 }

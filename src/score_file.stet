@@ -1,6 +1,7 @@
 // The file that keeps rush hour's best runs, with a table for each pace.
 import io
 import json { Json }
+import system { FsError }
 import ./best_runs { Run, Table, is_added, keeps_the_best }
 
 // Full tables for all 3,600 paces take less than 2 MB, so a larger file than this is someone
@@ -19,14 +20,24 @@ Scores is Json {
   tables as "beat_the_prices_tables"
 }
 
-// The file holds something other than this game's tables.
-pub data NotScores {}
+pub type Problem = not_scores | disk(FsError)
+
+pub fn Problem.message(self) -> Text {
+  match self {
+    :not_scores => "the file holds something other than this game's tables"
+    :disk(reason) => "{reason}"
+  }
+}
 
 // `place` is the new run's position, if it got in.
 pub data Saved { best: Table, place: Size? }
 
 pub fn load(path: Path, pace: Int) -> Table {
-  contents = io.read(path, max_bytes) catch io.Error { reason: :missing, .. } { return Table.new() }
+  contents = io.read(path, max_bytes) catch e {
+    if e.reason is :missing { return Table.new() }
+    fail Problem.disk(e.reason)
+  }
+
   parse(contents).table_for(pace)
 }
 
@@ -39,14 +50,16 @@ pub fn save(path: Path, pace: Int, run: Run) -> Saved {
     place = scores.add(pace, run)
     saved = Saved { best: scores.table_for(pace), place }
     json.encode(scores).into_bytes()
-  })
+  }) catch io.Error(e) {
+    fail Problem.disk(e.reason)
+  }
 
   saved else panic("an update that succeeds has called its function")
 }
 
 fn parse(contents: [u8]) -> Scores {
   if contents.is_empty() { return Scores { tables: Map() } }
-  json.decode_saved<Scores>(contents) catch _ { fail NotScores {} }
+  json.decode_saved<Scores>(contents) catch _ { fail Problem.not_scores }
 }
 
 fn Scores.table_for(self, pace: Int) -> Table { @tables.get(pace) else Table.new() }

@@ -49,8 +49,8 @@ test "a file that holds anything else is left as it is" {
   )
 
   Fs.files["scores"] = copy contents.bytes
-  expect load("scores", 20) fails NotScores {}
-  expect save("scores", 20, run_of(100)) fails NotScores {}
+  expect load("scores", 20) fails :not_scores
+  expect save("scores", 20, run_of(100)) fails :not_scores
   expect io.read_text("scores") == contents and Fs.files.size == 1
 }
 
@@ -58,7 +58,7 @@ test "a file that can't be read or saved is left as it is" {
   _ = save("scores", 8, run_of(68))
   before = copy Fs.files
   if each(false, true) { Fs.free_bytes = 0 } else { Fs.denied = ["scores"] }
-  expect save("scores", 8, run_of(78)) fails io.Error { reason: :full | :denied, .. }
+  expect save("scores", 8, run_of(78)) fails :disk(:full | :denied)
   expect Fs.files == before
 }
 

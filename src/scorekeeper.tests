@@ -1,0 +1,192 @@
+// These tests run whole copies of the game on a simulated machine, and type at their terminals.
+import extra/tui
+import server/scenarios { HostProcess, becomes_true, main_host, read_file, start_command, wait }
+import system { FsError }
+import ./main as program
+import ./player { Play, best_text, current_round }
+
+const home = "HOME=/home/ada"
+const home_file = "/home/ada/.beat-the-prices-scores"
+
+fn screen(game: HostProcess) -> Text {
+  var pane = tui.Pane.new(80, 24, 0)
+  _ = pane.push(game.terminal_output().bytes)
+  pane.frame(0).text()
+}
+
+// Types the keys, and returns the screen once it shows the text.
+fn press(game: HostProcess, keys: Str, text: Str) -> Text {
+  game.type_text(keys)
+  expect becomes_true(10s, () => screen(game).contains(text))
+  screen(game)
+}
+
+fn open(arguments: Str) -> HostProcess {
+  game = start_command("--seed 42 {arguments}", has_terminal: true)
+  _ = press(game, "", "Enter start")
+  game
+}
+
+fn go_on(game: HostProcess, text: Str) -> Text {
+  wait(1s)
+  press(game, "\r", text)
+}
+
+// Rings up this basket on the first list, and then wasteful ones until the last receipt.
+fn play_run(game: HostProcess, basket: Str) {
+  _ = go_on(game, "on the clock")
+  var receipt = press(game, "{basket}\r", "Enter go on")
+  while not receipt.contains("The run is over.") {
+    has_three = go_on(game, "on the clock").count("need ") == 3
+    receipt = press(game, if has_three { "9c 9f 9i\r" } else { "9c 9f\r" }, "Enter go on")
+  }
+}
+
+// Returns the table's rows with single spaces.
+fn table_in(results: Str) -> List<Text> {
+  rows = results.lines().map(line => line.replace("│", "").words().list().join(" "))
+  rows.filter(row => row.get(1) == '.')
+}
+
+fn results_of(game: HostProcess, basket: Str) -> Text {
+  play_run(game, basket)
+  go_on(game, "Rush hour is over")
+}
+
+test "two games on one file keep each other's runs, and each marks its own" with scenarios {
+  scenarios.run(program.main, autostart: false, () => {
+    first = open("--rush --scores shared")
+    second = open("--rush --scores shared")
+    expect table_in(results_of(first, "4a f")) == ["1. 78 5 0 42 ← this run"]
+    expect table_in(results_of(second, "c f")) == ["1. 78 5 0 42", "2. 68 4 0 42 ← this run"]
+  })
+}
+
+test "two runs that end at the same moment are both kept" with scenarios {
+  scenarios.run(program.main, autostart: false, () => {
+    games = ["c f", "4a f"].map(basket => {
+      game = open("--rush --scores shared")
+      _ = press(game, "\r{basket}", "Prices held")
+      game
+    })
+
+    wait(92s)
+    tables = games.map(game => table_in(press(game, "\r", "Rush hour is over")))
+    expect tables.has(["1. 78 1 0 42 ← this run", "2. 68 1 0 42"])
+      or tables.has(["1. 78 1 0 42", "2. 68 1 0 42 ← this run"])
+  })
+}
+
+test "a run is saved once, in the home folder, as its last receipt appears" with scenarios {
+  scenarios.run(
+    program.main,
+    autostart: false,
+    settings: [home],
+    files: [("/home/ada/x", "")],
+    () => {
+      game = open("--rush")
+      play_run(game, "c f")
+      if each(true, false) { game.signal(:kill) } else { _ = go_on(game, "Rush hour is over") }
+      expect read_file(home_file) is not none
+
+      // The same score again ranks below it, and a run of 0 only shows the table.
+      next = open("--rush")
+      expect table_in(results_of(next, "c f")) == ["1. 68 4 0 42", "2. 68 4 0 42 ← this run"]
+      results = results_of(next, "9c 9f")
+      expect table_in(results) == ["1. 68 4 0 42", "2. 68 4 0 42"]
+        and results.contains("in shop 43")
+    },
+  )
+}
+
+test "a run that scores 0 or is quit isn't saved" with scenarios {
+  scenarios.run(program.main, autostart: false, () => {
+    game = open("--rush --scores best")
+    if each(true, false) {
+      results = results_of(game, "9c 9f")
+      expect results.contains("wasn't saved, since it scored 0") and results.contains("No runs yet")
+    } else {
+      _ = press(game, "\rc 2d e\r", "Earned 60s")
+      if each(true, false) { _ = go_on(game, "List 2") }
+    }
+
+    game.type_text("\x03")
+    expect game.wait_for_exit(1s) == 130 and read_file("best") is none
+  })
+}
+
+test "a run that ranks below five others doesn't get in, but does at another pace" with scenarios {
+  scenarios.run(program.main, autostart: false, () => {
+    main_host().run_function(
+      () => for points in [300, 200, 200, 150, 100] {
+        _ = score_file.save("best", 8, Run { points, baskets: 4, stars: 1, shop: 4294967295 })
+      }
+    )
+
+    other_pace = results_of(open("--rush --scores best --seconds 20"), "c f")
+    expect table_in(other_pace) == ["1. 68 4 0 42 ← this run"]
+      and other_pace.contains("--seconds 20")
+
+    results = results_of(open("--rush --scores best"), "c f")
+    expect table_in(results).map(row => row.trim_suffix(" 4 1 4294967295"))
+      == ["1. 300", "2. 200", "3. 200", "4. 150", "5. 100"]
+    expect results.contains("didn't get into the best 5") and not results.contains("…")
+  })
+}
+
+test "a file that holds something else is left alone, and the results say so" with scenarios {
+  scenarios.run(program.main, autostart: false, files: [("best", "hello")], () => {
+    results = results_of(open("--rush --scores best"), each("c f", "9c 9f"))
+    expect results.contains("This run wasn't saved") and results.contains("They can't be read")
+    expect results.contains("something other than this game's tables (best)")
+    expect read_file("best") == "hello"
+  })
+}
+
+test "on a full disk the results say why and show the old table, and the next run is saved"
+    with scenarios {
+  scenarios.run(program.main, autostart: false, () => {
+    _ = results_of(open("--rush --scores best"), "c f")
+    before = read_file("best")
+    main_host().edit_disk((edit disk) => disk.free_bytes = 0)
+    game = open("--rush --scores best")
+    results = results_of(game, "4a f")
+    expect results.contains("This run wasn't saved") and results.contains("{FsError.full} (best)")
+    expect table_in(results) == ["1. 68 4 0 42"] and read_file("best") == before
+
+    main_host().edit_disk((edit disk) => disk.free_bytes = 1_000_000)
+    next = table_in(results_of(game, best_text(current_round(Play.rush(43).state))))
+    expect next.size == 2 and next[0].starts_with("1. 100 ") and next[0].ends_with(" 43 ← this run")
+  })
+}
+
+test "with no home folder a run can be played, and the results say what to do" with scenarios {
+  scenarios.run(program.main, autostart: false, settings: ["HOME="], () => {
+    results = results_of(open("--rush"), "c f")
+    expect results.contains("This run wasn't saved")
+      and results.contains("name a file with --scores")
+  })
+}
+
+test "an ordinary game makes no file and changes none" with scenarios {
+  scenarios.run(
+    program.main,
+    autostart: false,
+    settings: [home],
+    files: [("best", "hello")],
+    () => {
+      game = open(each("", "--scores best", "--scores new"))
+      changes = main_host().edit_disk((edit disk) => disk.changes_tried)
+      for basket in ["c 2d e", "b c d 4e", "4a 2f", "7a 4d f 7g", "3b d 3e 6g h"] {
+        _ = go_on(game, "for this list")
+        _ = press(game, "{basket}\r", "Enter go on")
+      }
+
+      expect go_on(game, "The shop has closed").contains("500 of 500 points")
+      expect main_host().edit_disk((edit disk) => disk.changes_tried) == changes
+      expect read_file("best") == "hello"
+        and read_file("new") is none
+        and read_file(home_file) is none
+    },
+  )
+}
