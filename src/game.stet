@@ -35,7 +35,7 @@ pub type Game {
   pub readonly outcomes: List<Outcome> = [],
   // Why the last Enter didn't ring up the basket, until that's edited.
   pub readonly refusal: Refusal? = none,
-  // Rush hour's table of best runs, once it's been fetched for the results.
+  // Rush hour's table of best runs, once it's been fetched for the rules or the results.
   pub readonly standings: Standings? = none,
   pause_left: Duration = 0s,
 }
@@ -64,6 +64,9 @@ pub type Game {
     }
   }
 
+  // A table that was fetched for the rules is gone by the end of the run, which is then saved.
+  claim if @phase is :shopping(_) { @standings is none }
+
   // The rules and the shopping screen have no pause.
   claim if @phase is :welcome | :shopping(_) { @pause_left <= 0s }
 
@@ -80,9 +83,9 @@ pub fn Game.new(seed: u32, change_interval: Duration) -> Game { Game { seed, cha
 pub fn Game.switch_mode(edit self) {
   claim if old @phase is not :welcome { identical(self, old self) }
 
-  if @phase is :welcome {
-    @race = if @race is none { Race.new() } else { none }
-  }
+  if @phase is not :welcome { return }
+  @race = if @race is none { Race.new() } else { none }
+  @standings = none
 }
 
 // Whether the last list has been rung up, or has run out of time.
@@ -90,12 +93,13 @@ pub fn Game.is_over(self) -> Bool {
   if @race is some(race) { race.is_over() } else { @outcomes.size >= list_sizes.size }
 }
 
-// Whether a run has ended, and is waiting to be saved and ranked.
+// Whether rush hour has just been chosen, or a run has ended and is waiting to be saved and ranked.
 pub fn Game.needs_standings(self) -> Bool {
-  @race is not none and @is_over() and @standings is none
+  @race is not none and (@phase is :welcome or @is_over()) and @standings is none
 }
 
 pub fn Game.set_standings(edit self, take standings: Standings) {
+  proved require @needs_standings()
   claim identical(self, Game { ..old self, standings: old standings })
 
   @standings = standings
@@ -262,6 +266,7 @@ fn Game.start_round(edit self) {
   list = if number == 0 { copy first_list } else { dealer.new_list(edit rng, size) }
   time_limit = @race?.left else @change_interval * boards_per_round
   @phase = :shopping(Round.new(list, @change_interval, time_limit, rng))
+  @standings = none
 }
 
 fn Game.finish_round(edit self, take outcome: Outcome, shopped: Duration, pause: Duration) {

@@ -57,7 +57,9 @@ fn main() -> u8 {
   seed = options.seed else u32(Random.below(random_shops))
   var state = Game.new(seed, 1s * options.seconds)
   if options.rush { state.switch_mode() }
-  ending = run_on_screen(edit state, scores_path(options)) catch e {
+  scores = scores_path(options)
+  scorekeeper.keep_up(scores, edit state)
+  ending = run_on_screen(edit state, scores) catch e {
     return io.report(1, "beat-the-prices: can't use the terminal: {e}")
   }
 

@@ -9,9 +9,15 @@ import ./shopping_screen { whole_seconds }
 import ./styles { accent, bad, bold, good, muted, plain }
 import ./summary_screens { offer_topics, shop_topic, topic }
 
-pub fn welcome(change_interval: Duration) {
+pub fn welcome(change_interval: Duration, standings: Standings?) {
   ui.column(gap: 1, () => {
-    ui.label("Rush hour: lists keep coming until your clock runs out.", bold)
+    ui.row(gap: 2, () => {
+      ui.label("Rush hour: shop until your clock runs out.", bold)
+      if standings?.best?.runs.first() is some(run) {
+        ui.label("Score to beat: {run.points}", styles.offer)
+      }
+    })
+
     shop_topic()
     topic("Race", accent, """
       The labels change every {change_interval.seconds()}s, and your first character holds the

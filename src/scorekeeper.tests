@@ -1,7 +1,7 @@
 // These tests run whole copies of the game on a simulated machine, and type at their terminals.
+import system { FsError }
 import extra/tui
 import server/scenarios { HostProcess, becomes_true, main_host, read_file, start_command, wait }
-import system { FsError }
 import ./main as program
 import ./player { Play, best_text, current_round }
 
@@ -189,4 +189,24 @@ test "an ordinary game makes no file and changes none" with scenarios {
         and read_file(home_file) is none
     },
   )
+}
+
+test "a run that the clock cut off sets the score to beat, for its own pace" with scenarios {
+  scenarios.run(program.main, autostart: false, () => {
+    waiting = open("--scores best")
+    expect not press(waiting, "r", "Rush hour:").contains("to beat")
+
+    game = open("--rush --scores best")
+    _ = press(game, "\rc 2d e 3", "Prices held")
+    wait(92s)
+    expect screen(game).contains("The run is over.")
+    game.type_text("q")
+    expect game.wait_for_exit(1s) == 0
+
+    _ = results_of(open("--rush --scores best"), "c f")
+    expect screen(open("--rush --scores best")).contains("Score to beat: 100")
+    expect not screen(open("--rush --scores best --seconds 20")).contains("to beat")
+    expect not press(waiting, "r", "r rush hour").contains("to beat")
+    _ = press(waiting, "r", "Score to beat: 100")
+  })
 }

@@ -83,7 +83,7 @@ fn top_row(state: Game) {
 fn screen(state: Game) {
   is_rush = state.race is not none
   match state.phase {
-    :welcome if is_rush => rush_screens.welcome(state.change_interval)
+    :welcome if is_rush => rush_screens.welcome(state.change_interval, state.standings)
     :welcome => summary_screens.welcome(state.change_interval)
     :shopping(current) => shopping_screen.show(current, state.refusal, is_rush)
     :receipt(outcome) => receipt_screen.show(outcome, state.race?.laps.last()?.before == 0s)
