@@ -19,7 +19,7 @@ data Options {
   seed: u32?,            // play shop number N, which is the same every time
 }
 
-Options is cli.Cli
+Options is cli.Cli { scores as "--scores FILE" }
 
 type Seconds = Int where 1 <= it <= 3600
 

@@ -33,6 +33,10 @@ pub fn Problem.message(self) -> Text {
 pub data Saved { best: Table, place: Size? }
 
 pub fn load(path: Path, pace: Int) -> Table {
+  // Reading a pipe or a terminal could wait for ever.
+  stat = io.stat(path) catch e { fail Problem.disk(e.reason) }
+  if stat?.kind is some(:pipe | :socket | :char_device) { fail Problem.disk(:not_file) }
+
   contents = io.read(path, max_bytes) catch e {
     if e.reason is :missing { return Table.new() }
     fail Problem.disk(e.reason)

@@ -1,5 +1,7 @@
 // Types into the built program, PROGRAM, on a terminal of its own, and checks what it draws.
 import exec
+import file_details
+import io
 import net
 import settings
 import tasks
@@ -60,7 +62,25 @@ fn play(edit player: Player) {
   player.insist("q", none)
 }
 
-fn main() {
+// Plays rush hour with the largest baskets after a first good one, and checks its results.
+fn play_rush(edit player: Player, rules: Str, results: Str) {
+  player.press("", "Enter start")
+  player.press("r", rules)
+  player.press("\r", "on the clock")
+  player.press("c f\r", "Enter go on")
+  while not player.text().contains("The run is over.") {
+    player.insist("\r", "Enter ring it up")
+    letters = if player.text().contains(" j ") { "abcdefghij" } else { "abcdefg" }
+    player.press("{letters.char_list().map(letter => "99{letter}").join("")}\r", "Enter go on")
+  }
+
+  player.insist("\r", "Enter play again")
+  player.press("", results)
+  player.insist("q", none)
+}
+
+// Starts the program with this home folder, and expects `script` to play it to a clean end.
+fn with_game<E>(home: Setting, arguments: [Text], script: fn(edit Player) fails E) {
   program = settings.program("PROGRAM") else panic("PROGRAM isn't set")
   options = exec.Start {
     input: :terminal,
@@ -68,11 +88,28 @@ fn main() {
     rows: 24,
     columns: 80,
     input_permit: exec.any_input(),
+    settings: [exec.EnvVar { name: "HOME", value: home }],
   }
 
-  :started(child) = exec.start(program, options) else panic("it didn't start")
+  command = exec.any_command(program.words() + arguments)
+  :started(child) = exec.start(command, options) else panic("it didn't start")
   terminal = Exec.stream(child, :input) else panic("it has no terminal")
   var player = Player { terminal, screen: tui.Pane.new(80, 24, 0) }
-  play(edit player)
+  script(edit player)
   if not exec.wait_for_end(child) is :exited(0) { panic("it didn't end cleanly") }
+}
+
+fn main() {
+  shop_42: List<Text> = ["--seed", "42"]
+  io.make_folders("home")
+  with_game("home", [], play)
+  if not io.list_names("home").is_empty() { panic("the ordinary game made a file") }
+
+  with_game("home", shop_42, (edit player) => play_rush(edit player, "Rush hour:", "← this run"))
+  with_game("home", shop_42, (edit player) => play_rush(edit player, "Score to beat:", "│ 2. "))
+
+  // Nobody ever writes to this pipe, so reading it would hang the game.
+  io.make_folders("piped")
+  file_details.make_pipe("piped/.beat-the-prices-scores", 0x180)
+  with_game("piped", shop_42, (edit player) => play_rush(edit player, "Rush hour:", "wasn't saved"))
 }
