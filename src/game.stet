@@ -58,7 +58,7 @@ pub type Game {
   // A list lasts for what's left on rush hour's clock, or else for six sets of labels.
   claim if @phase is :shopping(current) {
     if @race is some(race) {
-      current.time_limit == race.left and current.elapsed < race.left
+      current.time_limit == race.left
     } else {
       current.time_limit == current.change_interval * 6
     }

@@ -32,6 +32,9 @@ const time_to_stop = 5s
 // A quick Esc and then a letter has to be two keys, and not Alt with the letter.
 const screen_options = ui.Options { uses_alt: false, uses_mouse: false }
 
+// Nothing else touches a file, so the scorekeeper's claims cover the whole program.
+claim never uses files except [scorekeeper.keep_up]
+
 // Takes over the terminal, runs the view until it ends, and then puts the terminal back.
 fn run_on_screen(edit state: Game, scores: Path?) -> ui.Ending {
   (ending, received) = terminal.full_screen(time_to_stop, screen => with ScreenIo = screen.io() {
