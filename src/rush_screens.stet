@@ -50,9 +50,9 @@ pub fn lap_row(lap: Lap) {
 }
 
 pub fn results(state: Game) {
-  points = state.score().with_noun("point", "points")
-  baskets = state.baskets().with_noun("basket", "baskets")
-  stars = state.stars().with_noun("star", "stars")
+  points = counted(state.score(), "point")
+  baskets = counted(state.baskets(), "basket")
+  stars = counted(state.stars(), "star")
   ui.column(gap: 1, () => {
     ui.panel("Rush hour is over", padding: (1, 0), () => {
       ui.label("{points}, {baskets} and {stars} in shop {state.seed}", bold)
@@ -67,6 +67,9 @@ pub fn results(state: Game) {
     ui.label("To play this shop again, start with --rush --seed {state.seed}", muted)
   })
 }
+
+// Unlike `with_noun`, this adds no commas, so a number reads as it does in the title and the table.
+fn counted(number: Int, noun: Str) -> Text { "{number} {noun}{if number == 1 { "" } else { "s" }}" }
 
 fn table_rows(standings: Standings) {
   best = standings.best else return ui.label("They can't be read.", muted)

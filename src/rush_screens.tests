@@ -1,4 +1,5 @@
 // Plays rush hour with the keys, and reads its screens.
+import ./best_runs { Run, Table }
 import ./player { Play, best_text, current_round }
 import ./reader
 
@@ -150,6 +151,34 @@ test "the longest shelves and receipt keep all their rows in rush hour" {
   receipt = rushed.press(largest)
   expect receipt.lines()[2..] == ordinary.press(largest).lines()[2..]
   expect top_row(receipt) == "Target 76 points   Lost 30s   Clock 258s → 228s"
+}
+
+test "every screen of a very long run fits" {
+  var play = Play.rush(4294967295, 1h)
+  for _ in 0..200 {
+    for char in best_text(current_round(play.state)).chars { play.state.edit_basket(:add(char)) }
+    play.state.confirm()
+    play.state.pass_time(500ms)
+    play.state.confirm()
+  }
+
+  shopping = play.screen()
+  expect shopping.contains("List 201   Score 20000   ★ 200")
+    and shopping.contains("570s on the clock")
+  play.state.pass_time(570s)
+  receipt = play.wait(1500ms)
+
+  // The fullest results have five runs, and a reason why this one wasn't saved.
+  var best = Table.new()
+  run = Run { points: 999_999_999_999, baskets: 9_999_999_999, stars: 0, shop: 4294967295 }
+  for _ in 0..5 { _ = best.add(run) }
+  play.state.set_standings(Standings { best, place: 4, problem: "the disk is full" })
+  results = play.press("\r")
+  for text in ["20000 points, 200 baskets", "← this run", "is full", "--seed 4294967295"] {
+    expect results.contains(text)
+  }
+
+  expect [shopping, receipt, results].all(screen => not screen.contains("…"))
 }
 
 type Tenths = Int where 0 <= it <= 12

@@ -268,8 +268,9 @@ test "the longest receipt keeps its last rows in the smallest window" {
 type Tenths = Int where 0 <= it <= 30
 type Step = keys(Text) | enter | fill_list | erase | wait(Tenths) | resize(u8, u8)
 
-test "nothing that a player does breaks the game" (seed: u32, steps: List<Step>) {
+test "nothing that a player does breaks the game" (seed: u32, is_rush: Bool, steps: List<Step>) {
   var play = Play.new(seed, 1s)
+  if is_rush { _ = play.press("r") }
   for step in steps.first_items(30) {
     match step {
       :keys(text) => _ = play.press(text)
@@ -283,7 +284,8 @@ test "nothing that a player does breaks the game" (seed: u32, steps: List<Step>)
     }
 
     _ = play.screen()
-    expect play.state.outcomes.size <= 5 and play.state.score() <= 100 * play.state.outcomes.size
+    expect play.state.outcomes.size <= 5 or play.state.race is not none
+    expect play.state.score() <= 100 * play.state.outcomes.size
   }
 }
 
