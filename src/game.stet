@@ -67,6 +67,11 @@ pub type Game {
   // A table that was fetched for the rules is gone by the end of the run, which is then saved.
   claim if @phase is :shopping(_) { @standings is none }
 
+  // A run that has been ranked stays so until the next one, so it can't be saved twice.
+  claim every method {
+    if old @standings is not none and (old self).is_over() and @is_over() { @standings is not none }
+  }
+
   // The rules and the shopping screen have no pause.
   claim if @phase is :welcome | :shopping(_) { @pause_left <= 0s }
 
