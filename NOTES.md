@@ -44,5 +44,5 @@ None.
 - A basket that's rung up because the clock ran out neither earns nor loses time, and has no star even if the labels never changed. It counts among the run's baskets, as one that scored 0 does. A list with no sale doesn't.
 - The score to beat is the points of the best run at this pace. The file is read for it each time that rush hour is chosen.
 - The results show the table as it was when the run's last receipt appeared. They say so if the run scored 0 or didn't get in.
-- An empty scores file means no runs yet, as a missing one does.
+- An empty scores file means no runs yet, as a missing one does. A missing folder isn't made, so the run isn't saved.
 - A save waits up to five seconds for another game's, and the screen and keys wait with it. A run that couldn't be saved isn't tried again, but the next run is.

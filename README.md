@@ -6,15 +6,24 @@ A shopping arithmetic race for the terminal. Type the cheapest basket that fills
     tmp/main                  # needs a window of 80 by 22 or more
     tmp/main --seconds 20     # a gentler pace
     tmp/main --seed 42        # the same shop every time, to race a friend
+    tmp/main --rush           # start with rush hour chosen
 
 ## How to play
 - Each label has a letter. `3a d` is three of pack a and one of d, and so are `3ad` and `aaad`. Enter rings it up, Backspace deletes, Esc starts over and Ctrl-C quits.
 - Your first character holds the prices on the screen, and those are what you pay.
 - **3 for 2:** of three identical packs, one is free.
 - **The coupon** needs a minimum spend, and packs in a 3 for 2 don't count toward it. The register divides your packs between the offers in the way that costs you least. Extra packs, or mints, can make a basket cheaper.
-- There are five lists, and each lasts for six sets of labels. The cheapest basket scores 100, and each 1% over it costs 2 points. Ring up 80 points or more before the labels change again for a ★.
+- The ordinary game has five lists, and each lasts for six sets of labels. The cheapest basket scores 100, and each 1% over it costs 2 points. Ring up 80 points or more before the labels change again for a ★.
 - If time runs out, what you've typed is rung up if it fills the list, without any number at the end that has no letter yet.
 - Enter and q do nothing for half a second after a receipt or the results appear, or for a second and a half if time ran out.
+
+## Rush hour
+Press r on the rules screen, or start with `--rush`, to race on one clock. Baskets are charged and scored as usual.
+- You start with 90 seconds, which pass only while you shop. Lists keep coming, and have no deadline of their own.
+- The first list's target is 70 points, and each one after it is 2 higher, up to 100. A basket earns a second for each point over its target, or two with a ★. It loses a second for each point under, 30 at most.
+- The run ends when the clock is empty. If it runs out while you shop, what you've typed is rung up as at any time-out, and earns points but no time.
+- The five best runs are kept for each value of `--seconds`. More points rank higher, then more stars, then the earlier run. A run is saved when its last receipt appears, unless it scored 0.
+- The tables are in `.beat-the-prices-scores` in your home folder, or in the file given by `--scores FILE`. Several games can share it. If it can't be read or saved, or holds anything else, it's left alone and the results say why.
 
 ## On a slow terminal
 There's no grace period after a change: your first character holds the labels that the game drew last. They can differ from the ones that you saw if the key comes within about 0.15 s of a change, if your connection is slow, or if your terminal takes no output for over half a second. The screen then shows the prices that were held, and Esc lets them go.
@@ -31,12 +40,19 @@ For any shelves, list and basket:
 - **The pause.** A receipt or the results start with a pause of half a second, or a second and a half after a time-out. Only passing time uses it up, and an Enter during it changes nothing. That q does nothing then is only tested.
 - **The game's score** is the sum of its lists' points. A list's outcome is added once, when its basket is rung up or its time runs out, and stays until the next game.
 
+All of those hold in both games. In rush hour:
+- **The clock** is 90 seconds, plus what the receipts earned, less what they lost and the time that passed while a list was open, and never below zero. Each list has the target given above, and its receipt earns or loses what its points and star are worth, or nothing if the clock ran out. The run ends just when the clock is empty. Whether a basket beat the change is only tested.
+- **The table** is in order, and has five runs at most. A new run goes below all that it doesn't outrank, and a run leaves only when five others rank above it. The other paces' tables stay as they were. Reading and writing their file is only tested.
+- **Saving.** Only a run of rush hour that has ended is saved, at most once, with its own points, baskets, stars, shop and pace. Nothing else changes a file. That every such run does get saved, unless it scored 0, is only tested.
+
 ## Where the proofs stop
 They start from an edit, an Enter or an amount of time that's given to the game, and end at the receipts and points that it holds. They cover neither the keyboard nor what's drawn, so it's only tested that the held prices, and those that the notes compare with, are the ones that were on the screen. They don't rule out a panic. That the shop can fill the list is checked at run time, whenever the cheapest basket is worked out.
 
 ## What's only tested
 - **All that's drawn.** Tests read each label's letter, size, price, badge and note, and the coupon, back from the screen after every change, with and without holds. They play whole games, and check each receipt row, score and cell of the results against the labels that were on the screen at the first character. The longest receipts are tried in the smallest window.
 - Which key makes which edit, which mistake is named and when, and that the cheapest basket's printed shorthand reads back as that basket.
-- Making up and changing the prices, the clock and when it stops, the stars, the ranks and the options.
+- **The scores file.** Tests run several games on one file at once, cut the power at each step of a save, fill the disk, and give it files that hold something else.
+- That rush hour's first five lists and their labels are the ordinary ones, and that a seed gives the same later ones however they're played.
+- Making up and changing the prices, how time is measured and when that stops, the stars, the ranks and the options.
 
 The register, the cheapest basket and the points are also compared with a slow, plain model of the rules.
