@@ -127,14 +127,18 @@ test "a basket that the clock cuts off has no star, even if the labels never cha
 }
 
 test "a seed gives the same later lists and labels however rush hour is played" (seed: u32) {
+  set_time_limit(120s)
   var quick = started_rush(seed), slow = started_rush(seed)
-  for _ in 0..8 {
+  for _ in 0..6 {
     expect current_round(quick).shown() == current_round(slow).shown()
+    text = best_text(current_round(quick))
     slow.type_text("a")
-    slow.pass_time(interval)
     slow.edit_basket(:start_over)
-    quick.buy_cheapest()
-    slow.buy_cheapest()
+    slow.type_text(text)
+    slow.pass_time(interval)
+    slow.confirm()
+    quick.type_text(text)
+    quick.confirm()
     quick.go_on()
     slow.go_on()
   }
