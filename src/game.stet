@@ -37,6 +37,8 @@ pub type Game {
   pub readonly refusal: Refusal? = none,
   // Rush hour's table of best runs, once it's been fetched for the rules or the results.
   pub readonly standings: Standings? = none,
+  // Whether the player has brought the rules back, so that they cover the phase's own screen.
+  pub readonly is_reading: Bool = false,
   pause_left: Duration = 0s,
 }
   // There's one outcome for each list, and the receipt on the screen is the one that was scored.
@@ -91,6 +93,12 @@ pub fn Game.switch_mode(edit self) {
   if @phase is not :welcome { return }
   @race = if @race is none { Race.new() } else { none }
   @standings = none
+}
+
+// Brings the rules back, or puts them away.
+pub fn Game.toggle_rules(edit self) {
+  if @phase is :welcome | :shopping(_) { return }
+  @is_reading = not @is_reading
 }
 
 // Whether the last list has been rung up, or has run out of time.
@@ -211,7 +219,7 @@ spec fn edited(keys: [Char], change: Edit) -> [Char] {
   }
 }
 
-// Rings up the basket, or goes on to the next screen.
+// Puts the rules away, rings up the basket, or goes on to the next screen.
 pub fn Game.confirm(edit self) {
   // An Enter during a pause is dropped, and any other that brings up a receipt or the results
   // starts a pause.
@@ -235,6 +243,12 @@ pub fn Game.confirm(edit self) {
       and (@race is none) == (old @race is none)
       and (old @phase is :finished or @race == old @race)
       and if @phase is :shopping(next) { next.draft is none and next.elapsed == 0s } else { true }
+  }
+
+  if @is_reading {
+    @toggle_rules()
+    @pause_left = max(@pause_left, pause_after_enter)
+    return
   }
 
   if @is_paused() { return }

@@ -1,5 +1,5 @@
 // Enter and q do nothing for a moment after a receipt or the results appear.
-import ./player { Play, best_text, current_round }
+import ./player { Play, best_text, current_round, escape }
 import ./reader
 
 test "a doubled Enter and a stray q leave the receipt on the screen" {
@@ -97,6 +97,40 @@ test "a second Enter does nothing if the game is held up before it's read" {
   play.session.send_keys("\r")
   play.session.advance(2s)
   expect play.screen() == screen
+}
+
+test "a doubled Enter over the rules doesn't go past the screen behind them" (
+  arrival: Arrival,
+  lag: Lag,
+  is_pause_over: Bool,
+) {
+  var play = arrive(arrival, 0s)
+  screen = play.screen()
+  _ = play.press("?")
+  _ = play.wait((if is_pause_over { 2s } else { 300ms }) + 1ms * lag)
+  expect play.press("\r") == screen
+  _ = play.wait(499ms)
+  expect play.press("\r") == screen
+
+  // Only a time-out's longer pause outlasts the half second.
+  _ = play.wait(1ms)
+  expect (play.press("\r") == screen) == (arrival is :timed_out and not is_pause_over)
+}
+
+test "Esc and ? put the rules away without starting a pause" {
+  var play = arrive(each(Arrival.all), 0s)
+  _ = play.press("?")
+  _ = play.wait(1500ms)
+  expect play.press("{each("?", escape)}\r").contains("Enter ring it up")
+}
+
+test "q over the rules waits for the pause, and then quits" {
+  var play = arrive(each(Arrival.all), 0s)
+  rules = play.press("?")
+  expect play.press("q") == rules and not play.session.has_quit()
+  _ = play.wait(1500ms)
+  _ = play.press("q")
+  expect play.session.has_quit()
 }
 
 test "the rules and the shopping screen have no pause" {

@@ -99,6 +99,17 @@ test "a run is saved once, in the home folder, as its last receipt appears" with
   )
 }
 
+test "reading the rules after a run leaves it saved once, and marked" with scenarios {
+  scenarios.run(program.main, autostart: false, () => {
+    game = open("--rush --scores best")
+    results = results_of(game, "c f")
+    saved = read_file("best")
+    expect not press(game, "?", "Rush hour: shop until").contains("to beat")
+    expect press(game, "?", "Rush hour is over") == results
+    expect table_in(results) == ["1. 68 4 0 42 ← this run"] and read_file("best") == saved
+  })
+}
+
 test "a run that scores 0 or is quit isn't saved" with scenarios {
   scenarios.run(program.main, autostart: false, () => {
     game = open("--rush --scores best")

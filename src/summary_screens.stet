@@ -7,10 +7,11 @@ import ./score { full_marks, star_points }
 import ./shop { money }
 import ./styles { accent, bold, good, muted, plain }
 
-pub fn welcome(change_interval: Duration) {
+pub fn welcome(change_interval: Duration, is_first_list: Bool) {
   pace = change_interval.seconds()
+  opening = if is_first_list { "You need" } else { "List 1 is" }
   ui.column(gap: 1, () => {
-    ui.label("You need fourteen eggs and two kilos of rice. Spend as little as you can.", bold)
+    ui.label("{opening} fourteen eggs and two kilos of rice. Spend as little as you can.", bold)
     shop_topic()
     topic("Race", accent, """
       The labels change every {pace}s, and you have {pace * boards_per_round}s for each list.

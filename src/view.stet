@@ -37,8 +37,9 @@ pub fn show(edit state: Game) {
 fn keep_time(edit state: Game) {
   now = ui.elapsed()
 
-  // A pause starts a new timer, or its first beat would come early and cut it short.
-  name = if state.is_paused() { "pause" } else { "play" }
+  // A pause starts a new timer, or its first beat would come early and cut it short. So does
+  // the Enter that puts the rules away, which may lengthen a pause that was running behind them.
+  name = if state.is_paused() and not state.is_reading { "pause" } else { "play" }
   ui.with_state("clock", name, now, try_decode<Duration>, encode_to<Duration>, (edit last_beat) => {
     if ui.every("beat", beat) {
       if now - last_beat <= longest_gap { state.pass_time(beat) }
@@ -73,7 +74,9 @@ fn title_bar(state: Game) {
 fn top_row(state: Game) {
   if state.phase is :shopping(_) and state.race is some(race) {
     rush_screens.target_row(race)
-  } else if state.phase is :receipt(_) and state.race?.laps.last() is some(lap) {
+  } else if state.phase is :receipt(_)
+      and not state.is_reading
+      and state.race?.laps.last() is some(lap) {
     rush_screens.lap_row(lap)
   } else {
     ui.label("")
@@ -81,10 +84,11 @@ fn top_row(state: Game) {
 }
 
 fn screen(state: Game) {
+  if state.is_reading { return rules(state) }
+
   is_rush = state.race is not none
   match state.phase {
-    :welcome if is_rush => rush_screens.welcome(state.change_interval, state.standings)
-    :welcome => summary_screens.welcome(state.change_interval)
+    :welcome => rules(state)
     :shopping(current) => shopping_screen.show(current, state.refusal, is_rush)
     :receipt(outcome) => receipt_screen.show(outcome, state.race?.laps.last()?.before == 0s)
     :finished if is_rush => rush_screens.results(state)
@@ -92,13 +96,27 @@ fn screen(state: Game) {
   }
 }
 
+fn rules(state: Game) {
+  if state.race is none {
+    summary_screens.welcome(state.change_interval, is_first_list: state.outcomes.is_empty())
+  } else {
+    // After a run, the table's best may be that run itself, which is no score to beat.
+    rush_screens.welcome(
+      state.change_interval,
+      if state.is_reading { none } else { state.standings },
+    )
+  }
+}
+
 fn key_help(state: Game) -> Str {
+  if state.is_reading { return "?, Esc or Enter go back   q quit" }
+
   match state.phase {
     :welcome if state.race is none => "Enter start   r rush hour   q quit"
     :welcome => "Enter start   r ordinary game   q quit"
     :shopping(_) => "Enter ring it up   Backspace delete   Esc start over   Ctrl-C quit"
-    :receipt(_) => "Enter go on   q quit"
-    :finished => "Enter play again   q quit"
+    :receipt(_) => "Enter go on   ? rules   q quit"
+    :finished => "Enter play again   ? rules   q quit"
   }
 }
 
@@ -106,6 +124,8 @@ fn handle_keys(edit state: Game) {
   ui.intercept_keys(event => {
     match event {
       :key(:enter, _) => state.confirm()
+      :key(:char('?'), :plain) if state.phase is not :shopping(_) => state.toggle_rules()
+      :key(:escape, _) if state.is_reading => state.toggle_rules()
       :key(:char(char), :plain) if state.phase is :shopping(_) => state.edit_basket(:add(char))
       :key(:char('r'), :plain) => state.switch_mode()
       // Some terminals send Backspace as Ctrl-H.
