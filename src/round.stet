@@ -23,6 +23,8 @@ pub type Round {
   pub readonly elapsed: Duration = 0s,
   pub readonly live: Board,
   pub readonly draft: Draft? = none,
+  // While the rules cover the shelves, this is the board that was on the screen before them.
+  pub readonly covered: Board? = none,
   rng: Rng,
 }
   // From a basket's first character until it's emptied, nothing changes the board that was shown.
@@ -85,12 +87,22 @@ pub fn Round.new(
   Round { list, change_interval, time_limit, live, rng }
 }
 
-// The board on the screen, which stays as it is while a basket is being typed.
+// The board on the shelves, which stays as it is while a basket is being typed.
 pub fn Round.shown(self) -> Board {
   claim result == if @draft is some(draft) { draft.board } else { @live }
 
   @draft?.board else @live
 }
+
+// The board that the player saw last.
+pub fn Round.seen(self) -> Board { @covered else @shown() }
+
+// Whether the labels on the shelves have changed behind the rules.
+pub fn Round.has_unseen_labels(self) -> Bool { @seen().number != @shown().number }
+
+pub fn Round.cover(edit self) { @covered = @seen() }
+
+pub fn Round.uncover(edit self) { @covered = none }
 
 // Whether the labels have changed since the basket's first character.
 pub fn Round.is_late(self) -> Bool { @shown().number != @live.number }
@@ -108,7 +120,7 @@ pub fn Round.pass_time(edit self, time: Duration) {
   claim @time_limit == old @time_limit
   claim if (old self).is_last_board() { @live == old @live }
 
-  seen = @shown().prices
+  seen = @seen().prices
   @elapsed += time
   while @time_to_change() <= 0s and not @is_last_board() {
     @live.before = seen

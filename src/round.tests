@@ -55,6 +55,31 @@ test "the cheapest basket gets full marks, even if the labels change as it's typ
   expect outcome.paid == outcome.cheapest and outcome.points == 100 and not outcome.beat_the_change
 }
 
+test "covered labels go on changing, and are compared with the ones that were seen" {
+  changes = each(0..=3)
+  var covered = new_round(1), watched = new_round(1)
+  first = covered.shown().prices
+  covered.cover()
+  for _ in 0..changes {
+    covered.pass_time(interval)
+    watched.pass_time(interval)
+  }
+
+  expect covered.seen().prices == first and covered.has_unseen_labels() == (changes > 0)
+  covered.uncover()
+  expect covered.shown() == Board { ..watched.shown(), before: first }
+  expect covered.seen() == covered.shown() and not covered.has_unseen_labels()
+}
+
+test "covering held labels hides no change" {
+  var round = new_round(1)
+  round.type_text("2")
+  held = round.shown()
+  round.cover()
+  round.pass_time(2 * interval)
+  expect round.seen() == held and not round.has_unseen_labels()
+}
+
 test "a basket beats the change if it's rung up under the labels that it began with" {
   var round = new_round(1)
   round.pass_time(interval)
