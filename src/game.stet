@@ -97,8 +97,11 @@ pub fn Game.switch_mode(edit self) {
 
 // Brings the rules back, or puts them away.
 pub fn Game.toggle_rules(edit self) {
-  if @phase is :welcome | :shopping(_) { return }
+  if @phase is :welcome { return }
   @is_reading = not @is_reading
+  if edit @phase is :shopping(current) {
+    if @is_reading { current.cover() } else { current.uncover() }
+  }
 }
 
 // Whether the last list has been rung up, or has run out of time.
@@ -201,6 +204,13 @@ pub fn Game.edit_basket(edit self, change: Edit) {
     identical(@phase, old @phase)
   }
 
+  if @is_reading and @phase is :shopping(current) {
+    // Nobody is charged prices that they haven't seen, so such a first character only shows them.
+    would_hold_unseen = change is :add(_) and current.has_unseen_labels()
+    @toggle_rules()
+    if would_hold_unseen { return }
+  }
+
   @refusal = none
   if edit @phase is :shopping(current) {
     match change {
@@ -247,7 +257,7 @@ pub fn Game.confirm(edit self) {
 
   if @is_reading {
     @toggle_rules()
-    @pause_left = max(@pause_left, pause_after_enter)
+    if @phase is not :shopping(_) { @pause_left = max(@pause_left, pause_after_enter) }
     return
   }
 
@@ -295,5 +305,6 @@ fn Game.finish_round(edit self, take outcome: Outcome, shopped: Duration, pause:
   if edit @race is some(race) { race.finish_list(outcome, shopped) }
   @outcomes.push(outcome)
   @phase = :receipt(outcome)
+  @is_reading = false
   @pause_left = pause
 }

@@ -1,8 +1,11 @@
 // ? brings the rules back once a game has begun.
-import ./player { Play, backspace, escape }
+import ./player { Play, backspace, current_round, escape }
+import ./reader
 
 // Returns the rows between the top row and the line of keys.
 fn body(screen: Str) -> Text { screen.lines()[2..21].join("\n") }
+
+fn top_row(screen: Str) -> Text { screen.lines()[1].trim() }
 
 fn key_line(screen: Str) -> Text { screen.lines()[21].trim() }
 
@@ -44,4 +47,95 @@ test "the ordinary results give way to the rules, which no longer ask for eggs" 
       .lines()
       .map(line => line.trim_end())
   expect play.press(each(escape, "?", "\r")) == results
+}
+
+fn Play.typed(self) -> Text { current_round(@state).typed() }
+
+test "the rules cover the shelves, and putting them away does nothing else" {
+  var play = Play.new(42, 600s)
+  _ = play.press("\r")
+  shelves = play.press(each("", "c 2d e", "c\r"))
+  typed = play.typed()
+  expect key_line(shelves).ends_with("? rules   Ctrl-C quit")
+
+  rules = play.press("?")
+  expect body(rules) == opening_rules(is_rush: false, interval: 600s)
+  expect top_row(rules) == "3600s for this list" and not rules.contains("…")
+  expect key_line(rules) == "?, Esc or Enter go back, or just carry on typing   Ctrl-C quit"
+  expect play.press(each("?", escape, "\r")) == shelves and play.typed() == typed
+  expect shelves.contains("Your first character holds the prices.") == (typed == "")
+}
+
+test "typing puts the rules away, and loses no keystroke" {
+  (before, after) = each(("c 2", "d e"), ("", "c 2d e"))
+  var play = Play.new(42, 600s)
+  _ = play.press("\r{before}?")
+  _ = play.wait(1s)
+  expect play.press(after[..1]).contains("need 14 eggs")
+  expect play.press(after[1..]).contains("│ c 2d e ")
+  receipt = play.press("\r")
+  expect reader.receipts(receipt).0.total == 900 and receipt.contains("Score 100   ★ 1")
+}
+
+test "deleting puts the rules away, and so does a q, which is typed" {
+  (key, typed) = each((backspace, "c 2d "), ("\x08", "c 2d "), ("\x15", ""), ("q", "c 2d eq"))
+  var play = Play.new(42, 600s)
+  _ = play.press("\rc 2d e?")
+  expect play.press(key).contains("need 14 eggs") and play.typed() == typed
+  expect not play.session.has_quit()
+}
+
+test "rush hour's clock runs down over its rules, and the prices stay held" {
+  var play = Play.rush(42)
+  first = reader.shelves(play.screen()).prices()
+  _ = play.wait(1s)
+  rules = play.press("c 2d e?")
+  expect body(rules) == opening_rules(is_rush: true) and not rules.contains("…")
+  for seconds in reverse 82..=89 {
+    expect top_row(play.screen()) == "{seconds}s on the clock"
+    expect body(play.wait(1s)) == body(rules)
+  }
+
+  shelves = play.press(escape)
+  expect reader.shelves(shelves).prices() == first and shelves.contains("you still pay")
+  _ = play.wait(1s)
+  receipt = play.press("\r")
+  expect reader.receipts(receipt).0.total == 900 and receipt.contains("Score 100   ★ 0")
+  expect receipt.contains("Clock 80s → 110s")
+}
+
+test "when time runs out, the receipt takes the rules' place" {
+  var play = Play.new(42, 2s)
+  _ = play.press("\rc 2d e?")
+  expect top_row(play.wait(11900ms)) == "1s for this list"
+  receipt = play.wait(100ms)
+  expect reader.receipts(receipt).0.total == 900 and receipt.contains("Score 100   ★ 0")
+  expect play.press("\r") == receipt
+  _ = play.wait(2s)
+  second = play.press("\r")
+  expect second.contains("List 2 of 5") and reader.shelves(second).list.size == 2
+}
+
+test "a first character doesn't hold labels that changed behind the rules, but shows them" {
+  var play = Play.new(42), watching = Play.new(42)
+  _ = play.press("\r?")
+  _ = watching.press("\r")
+  expect key_line(play.wait(7900ms)).contains("carry on typing")
+  expect key_line(play.wait(100ms))
+    == "?, Esc or Enter go back   New labels: your first key will only show them"
+  expect play.press(each("c", "q")) == watching.wait(8s) and not play.session.has_quit()
+  expect play.press("2c 2f\r") == watching.press("2c 2f\r")
+}
+
+test "a basket that's under way takes its next character after a change" {
+  var play = Play.new(42)
+  _ = play.press("\rc 2?")
+  expect key_line(play.wait(9s)).contains("carry on typing")
+  expect reader.receipts(play.press("d e\r")).0.total == 900
+}
+
+test "the rules fit over the shelves at the slowest pace" {
+  var play = Play.new(42, 1h)
+  rules = play.press(each("\r?", "r\r?"))
+  expect rules.contains("every 3600s") and not rules.contains("…")
 }

@@ -110,6 +110,16 @@ test "reading the rules after a run leaves it saved once, and marked" with scena
   })
 }
 
+test "Ctrl-C quits from the rules, over the shelves or a receipt, and saves nothing"
+    with scenarios {
+  scenarios.run(program.main, autostart: false, () => {
+    game = open("--rush --scores best")
+    _ = press(game, each("\r?", "\rc f\r?"), "Esc or Enter go back")
+    game.type_text("\x03")
+    expect game.wait_for_exit(1s) == 130 and read_file("best") is none
+  })
+}
+
 test "a run that scores 0 or is quit isn't saved" with scenarios {
   scenarios.run(program.main, autostart: false, () => {
     game = open("--rush --scores best")

@@ -56,6 +56,15 @@ test "after a hold, the notes compare with the labels that were held" {
   expect notes_on(play.wait(8s)) == "a ▲ $0.30, d offer over, e new size"
 }
 
+test "after the rules, the notes compare with the labels that they covered" {
+  var play = Play.new(42)
+  _ = play.press("\r?")
+  _ = play.wait(17s)
+  screen = play.press(each("?", escape, "\r", backspace, "a"))
+  expect notes_on(screen) == "a ▲ $0.05, c new size, e new size"
+  expect notes_on(play.wait(8s)) == "a ▲ $0.30, d offer over, e new size"
+}
+
 test "after a long hold, the notes cover all of its changes" {
   var play = Play.new(42)
   expect play.press("\r ").contains(d_on_offer)

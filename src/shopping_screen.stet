@@ -42,13 +42,16 @@ fn countdown(current: Round, is_rush: Bool) {
 
     ui.label("{event} in {whole_seconds(to_change)}s", style: style, width: :fixed(24))
     ui.progress_bar(to_change.ms(), current.change_interval.ms(), style: style)
-    ui.label(
-      "{whole_seconds(current.time_left())}s {if is_rush { "on the clock" } else { "for this list" }}",
-      style: if current.time_left() <= deadline_warning { bad } else { bold },
-      align: :right,
-      width: :fixed(20),
-    )
+    ui.column(width: :fixed(20), () => time_left(current, is_rush))
   })
+}
+
+pub fn time_left(current: Round, is_rush: Bool) {
+  ui.label(
+    "{whole_seconds(current.time_left())}s {if is_rush { "on the clock" } else { "for this list" }}",
+    style: if current.time_left() <= deadline_warning { bad } else { bold },
+    align: :right,
+  )
 }
 
 pub fn whole_seconds(time: Duration) -> Int { time.ms().ceil_div(1000) }

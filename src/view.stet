@@ -70,16 +70,16 @@ fn title_bar(state: Game) {
   })
 }
 
-// The longest receipt needs every row below this one, so rush hour uses the gap under the title.
+// The longest receipt and rush hour's rules need every row below this one, so what goes with them
+// uses the gap under the title.
 fn top_row(state: Game) {
-  if state.phase is :shopping(_) and state.race is some(race) {
-    rush_screens.target_row(race)
-  } else if state.phase is :receipt(_)
-      and not state.is_reading
-      and state.race?.laps.last() is some(lap) {
-    rush_screens.lap_row(lap)
-  } else {
-    ui.label("")
+  match state.phase {
+    :shopping(current) if state.is_reading =>
+      shopping_screen.time_left(current, state.race is not none)
+    :shopping(_) if state.race is some(race) => rush_screens.target_row(race)
+    :receipt(_) if not state.is_reading and state.race?.laps.last() is some(lap) =>
+      rush_screens.lap_row(lap)
+    else => ui.label("")
   }
 }
 
@@ -109,12 +109,15 @@ fn rules(state: Game) {
 }
 
 fn key_help(state: Game) -> Str {
-  if state.is_reading { return "?, Esc or Enter go back   q quit" }
-
   match state.phase {
+    :shopping(current) if current.has_unseen_labels() =>
+      "?, Esc or Enter go back   New labels: your first key will only show them"
+    :shopping(_) if state.is_reading =>
+      "?, Esc or Enter go back, or just carry on typing   Ctrl-C quit"
+    _ if state.is_reading => "?, Esc or Enter go back   q quit"
     :welcome if state.race is none => "Enter start   r rush hour   q quit"
     :welcome => "Enter start   r ordinary game   q quit"
-    :shopping(_) => "Enter ring it up   Backspace delete   Esc start over   Ctrl-C quit"
+    :shopping(_) => "Enter ring it up   Backspace delete   Esc start over   ? rules   Ctrl-C quit"
     :receipt(_) => "Enter go on   ? rules   q quit"
     :finished => "Enter play again   ? rules   q quit"
   }
@@ -124,7 +127,7 @@ fn handle_keys(edit state: Game) {
   ui.intercept_keys(event => {
     match event {
       :key(:enter, _) => state.confirm()
-      :key(:char('?'), :plain) if state.phase is not :shopping(_) => state.toggle_rules()
+      :key(:char('?'), :plain) => state.toggle_rules()
       :key(:escape, _) if state.is_reading => state.toggle_rules()
       :key(:char(char), :plain) if state.phase is :shopping(_) => state.edit_basket(:add(char))
       :key(:char('r'), :plain) => state.switch_mode()
