@@ -1,5 +1,5 @@
 // ? brings the rules back once a game has begun.
-import ./player { Play, backspace, current_round, escape }
+import ./player { Play, backspace, best_text, current_round, escape }
 import ./reader
 
 // Returns the rows between the top row and the line of keys.
@@ -138,4 +138,92 @@ test "the rules fit over the shelves at the slowest pace" {
   var play = Play.new(42, 1h)
   rules = play.press(each("\r?", "r\r?"))
   expect rules.contains("every 3600s") and not rules.contains("…")
+}
+
+type Lag = Int where 0 <= it <= 450
+type Action = nothing | mints | fill_list | erase | start_over | enter
+type WayBack = question_mark | esc | enter
+
+// One player reads for `ms` while another looks at the screen, and then both take the action.
+data Glance { ms: Lag, way_back: WayBack, action: Action }
+
+fn Play.act(edit self, action: Action) -> Text {
+  is_shopping = @state.phase is :shopping(_)
+  @press(match action {
+    :nothing => ""
+    :mints => "g"
+    :fill_list => if is_shopping { best_text(current_round(@state)) } else { "" }
+    :erase => backspace
+    :start_over => escape
+    :enter => "\r"
+  })
+}
+
+test "a player who keeps reading has the same time, labels, basket and score as one who doesn't" (
+  seed: u32,
+  is_rush: Bool,
+  glances: [Glance; 10],
+) {
+  var reading = Play.new(seed, 200ms)
+  _ = reading.press(if is_rush { "r\r" } else { "\r" })
+  var watching = copy reading
+  for glance in glances {
+    _ = reading.press("?")
+    _ = reading.wait(1ms * glance.ms)
+    expected = watching.wait(1ms * glance.ms)
+    if watching.state.phase is not :shopping(_) {
+      expect reading.screen() == expected and reading.state.outcomes == watching.state.outcomes
+      return
+    }
+
+    expect expected.lines()[2].trim_end().ends_with(" {top_row(reading.screen())}")
+    shelves = reading.press(match glance.way_back {
+      :question_mark => "?"
+      :esc => escape
+      :enter => "\r"
+    })
+
+    // Only the notes may differ, since the reader saw fewer changes.
+    expect reader.shelves(shelves).prices() == reader.shelves(expected).prices()
+    expect shelves.lines()[..3] == expected.lines()[..3]
+    expect shelves.lines()[14..] == expected.lines()[14..]
+    expect current_round(reading.state).elapsed == current_round(watching.state).elapsed
+
+    after = reading.act(glance.action)
+    expected_after = watching.act(glance.action)
+    if watching.state.phase is not :shopping(_) {
+      expect after == expected_after
+      return
+    }
+  }
+}
+
+type Key = rules | letter | space | erase | esc | wait
+
+table Key.bytes(self) -> Str {
+  :rules  => "?"
+  :letter => "a"
+  :space  => " "
+  :erase  => backspace
+  :esc    => escape
+  :wait   => ""
+}
+
+test "a first character holds the last labels on the screen, whenever the rules are read" (
+  seed: u32,
+  keys: [Key; 30],
+) {
+  var play = Play.rush(seed, 100ms)
+  var seen = reader.shelves(play.screen()).prices()
+  for key in keys {
+    screen = if key is :wait { play.wait(100ms) } else { play.press(key.bytes()) }
+    current = current_round(play.state)
+    expect not current.typed().contains("?")
+    if current.draft is some(draft) { expect draft.board.prices == seen }
+    if screen.contains("╭ Basket") {
+      shown = reader.shelves(screen).prices()
+      if shown != seen { expect current.shown().before == seen }
+      seen = shown
+    }
+  }
 }

@@ -266,7 +266,7 @@ test "the longest receipt keeps its last rows in the smallest window" {
 }
 
 type Tenths = Int where 0 <= it <= 30
-type Step = keys(Text) | enter | fill_list | erase | wait(Tenths) | resize(u8, u8)
+type Step = keys(Text) | enter | rules | fill_list | erase | wait(Tenths) | resize(u8, u8)
 
 test "nothing that a player does breaks the game" (seed: u32, is_rush: Bool, steps: List<Step>) {
   var play = Play.new(seed, 1s)
@@ -275,6 +275,7 @@ test "nothing that a player does breaks the game" (seed: u32, is_rush: Bool, ste
     match step {
       :keys(text) => _ = play.press(text)
       :enter => _ = play.press("\r")
+      :rules => _ = play.press("?")
       :fill_list => if play.state.phase is :shopping(current) {
         _ = play.press("{escape}{best_text(current)}")
       }

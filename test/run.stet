@@ -48,14 +48,16 @@ fn play(edit player: Player) {
   player.press("\r", "Enter ring it up")
   player.press("2", "Prices held")
   price = player.last_egg_price()
+  player.press("?", "Esc or Enter go back")
+  player.press("\x1b", "Enter ring it up")
   player.press("", "The labels have changed")
   player.press("c 2f\r\rq", "Enter go on")
   if not player.text().contains("eggs @{price}") { panic("{price} wasn't held: {player.text()}") }
 
-  // These are the largest baskets that the lists allow.
+  // These are the largest baskets that the lists allow, with the rules opened before each letter.
   for letters in ["abcdefg", "abcdefg", "abcdefghij", "abcdefghij"] {
     player.insist("\r", "Enter ring it up")
-    player.press("{letters.char_list().map(letter => "99{letter}").join("")}\r", "Enter go on")
+    player.press("{letters.char_list().map(letter => "99?{letter}").join("")}\r", "Enter go on")
   }
 
   player.insist("\r", "The shop has closed")
@@ -76,6 +78,8 @@ fn play_rush(edit player: Player, rules: Str, results: Str) {
 
   player.insist("\r", "Enter play again")
   player.press("", results)
+  player.press("?", "Rush hour: shop until")
+  player.press("?", results)
   player.insist("q", none)
 }
 
