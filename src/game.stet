@@ -3,7 +3,7 @@
 import random
 import ./best_runs { Standings }
 import ./dealer
-import ./round { Outcome, Refusal, Round, can_buy, settles }
+import ./round { Outcome, Refusal, Round, can_buy, is_same_but_for_cover, settles }
 import ./rush { Race, is_lap_for }
 import ./shop { Need, Prices }
 
@@ -74,7 +74,11 @@ pub type Game {
     if old @standings is not none and (old self).is_over() and @is_over() { @standings is not none }
   }
 
-  // The rules and the shopping screen have no pause.
+  // Nothing covers the opening rules, and a list knows just when its shelves are covered.
+  claim if @phase is :welcome { not @is_reading }
+  claim if @phase is :shopping(current) { (current.covered is not none) == @is_reading }
+
+  // The opening rules and the shopping screen have no pause.
   claim if @phase is :welcome | :shopping(_) { @pause_left <= 0s }
 
   // Until the next game, nothing takes back or changes an outcome.
@@ -97,11 +101,30 @@ pub fn Game.switch_mode(edit self) {
 
 // Brings the rules back, or puts them away.
 pub fn Game.toggle_rules(edit self) {
+  claim @is_reading == (old @phase is not :welcome and not old @is_reading)
+  claim is_same_but_for_rules(self, old self) and @pause_left == old @pause_left
+
   if @phase is :welcome { return }
   @is_reading = not @is_reading
   if edit @phase is :shopping(current) {
     if @is_reading { current.cover() } else { current.uncover() }
   }
+}
+
+// Whether nothing differs but the pause, and whether the rules are up. So the basket, the labels,
+// the clocks, the score and what's waiting to be saved are all the same.
+spec fn is_same_but_for_rules(game: Game, earlier: Game) -> Bool {
+  identical(game, Game {
+    ..earlier,
+    phase: game.phase,
+    is_reading: game.is_reading,
+    pause_left: game.pause_left,
+  })
+    and if earlier.phase is :shopping(before) {
+      game.phase is :shopping(after) and is_same_but_for_cover(after, before)
+    } else {
+      identical(game.phase, earlier.phase)
+    }
 }
 
 // Whether the last list has been rung up, or has run out of time.
@@ -182,6 +205,9 @@ pub fn Game.pass_time(edit self, time: Duration) {
   claim if old @phase is :shopping(_) and @phase is :receipt(_) { @pause_left == 1500ms }
   claim if old @pause_left > 0s { @pause_left == old @pause_left - time }
 
+  // Only a time-out's receipt takes the rules' place.
+  claim @is_reading == (old @is_reading and @outcomes.size == old @outcomes.size)
+
   if @is_paused() { @pause_left -= time }
   if edit @phase is :shopping(current) {
     current.pass_time(time)
@@ -195,13 +221,18 @@ pub fn Game.edit_basket(edit self, change: Edit) {
   claim @outcomes == old @outcomes and @race == old @race and @pause_left == old @pause_left
   claim if old @phase is :shopping(before) {
     @phase is :shopping(after)
-      and after.keys() == edited(before.keys(), change)
+      and not @is_reading
+      and after.keys() == if is_blind(before, change) { [] } else { edited(before.keys(), change) }
       and after.list == before.list
       and after.live == before.live
       and after.elapsed == before.elapsed
-      and if after.draft is some(draft) { draft.board == before.shown() } else { true }
+      and if after.draft is some(draft) {
+        draft.board == before.shown() and draft.board == before.seen()
+      } else {
+        true
+      }
   } else {
-    identical(@phase, old @phase)
+    identical(@phase, old @phase) and @is_reading == old @is_reading
   }
 
   if @is_reading and @phase is :shopping(current) {
@@ -221,6 +252,14 @@ pub fn Game.edit_basket(edit self, change: Edit) {
   }
 }
 
+// Whether this is a basket's first character, and the labels have changed behind the rules.
+spec fn is_blind(round: Round, change: Edit) -> Bool {
+  change is :add(_)
+    and round.draft is none
+    and round.covered is some(board)
+    and board.number != round.live.number
+}
+
 spec fn edited(keys: [Char], change: Edit) -> [Char] {
   match change {
     :add(char) => keys + [char]
@@ -231,15 +270,22 @@ spec fn edited(keys: [Char], change: Edit) -> [Char] {
 
 // Puts the rules away, rings up the basket, or goes on to the next screen.
 pub fn Game.confirm(edit self) {
-  // An Enter during a pause is dropped, and any other that brings up a receipt or the results
-  // starts a pause.
-  claim if old @pause_left > 0s {
+  // Whatever an Enter does, the one right after it can't leave a receipt or the results.
+  claim not @is_reading and if @phase is :receipt(_) | :finished { @is_paused() }
+
+  // Unless it puts the rules away, an Enter during a pause is dropped. Any other that brings up a
+  // receipt or the results starts a pause.
+  claim if old @is_reading {
+    if @phase is :receipt(_) | :finished { @pause_left == max(old @pause_left, 500ms) }
+  } else if old @pause_left > 0s {
     identical(self, old self)
   } else if @phase is :receipt(_) | :finished {
     @pause_left == 500ms
   }
 
-  claim if old @phase is :shopping(before) {
+  claim if old @is_reading {
+    is_same_but_for_rules(self, old self)
+  } else if old @phase is :shopping(before) {
     if can_buy(before.list, before.keys(), before.shown().prices) {
       has_scored(self, old @outcomes, before) and has_lapped(@race, old @race, before.elapsed)
     } else {
@@ -287,7 +333,7 @@ pub fn Game.confirm(edit self) {
 
 // Each list has its own generator, so a seed gives the same shop however quickly it's played.
 fn Game.start_round(edit self) {
-  proved require not @is_over() and not @is_paused()
+  proved require not @is_over() and not @is_paused() and not @is_reading
 
   number = @outcomes.size
   var rng = random.stream(@seed, number)

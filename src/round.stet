@@ -32,13 +32,29 @@ pub type Round {
     if @draft is some(draft) { draft.board == (old self).shown() }
   }
 
-  // The board that's shown either stays as it is, or is compared with the one that it replaced.
+  // Nobody holds prices that they haven't seen.
+  claim every method {
+    if @draft is some(draft) { draft.board == (old self).seen() }
+  }
+
+  // The board that's shown either stays as it is, or is compared with the last one that was seen.
   claim every method {
     if @shown().number == (old self).shown().number {
       @shown() == (old self).shown()
     } else {
-      @shown().before == (old self).shown().prices
+      @shown().before == (old self).seen().prices
     }
+  }
+
+  // While the shelves stay covered, nothing changes which board was seen last.
+  claim every method {
+    if @covered is some(board) { board == (old self).seen() }
+  }
+
+  // That board is either still on the shelves, or the one that the live one is compared with.
+  claim if @covered is some(board) {
+    board == @shown()
+      or (@draft is none and board.number < @live.number and @live.before == board.prices)
   }
 
   // A board that's held is either the live one, or the one that the live one is compared with.
@@ -79,7 +95,7 @@ pub fn Round.new(
   take rng: Rng,
 ) -> Round {
   proved require list.size <= dealer.max_products
-  claim result.list == old list and result.draft is none
+  claim result.list == old list and result.draft is none and result.covered is none
   claim result.live.before == result.live.prices
 
   prices = dealer.new_prices(edit rng, list)
@@ -95,7 +111,11 @@ pub fn Round.shown(self) -> Board {
 }
 
 // The board that the player saw last.
-pub fn Round.seen(self) -> Board { @covered else @shown() }
+pub fn Round.seen(self) -> Board {
+  claim result == if @covered is some(board) { board } else { @shown() }
+
+  @covered else @shown()
+}
 
 // Whether the labels on the shelves have changed behind the rules.
 pub fn Round.has_unseen_labels(self) -> Bool { @seen().number != @shown().number }
@@ -103,6 +123,10 @@ pub fn Round.has_unseen_labels(self) -> Bool { @seen().number != @shown().number
 pub fn Round.cover(edit self) { @covered = @seen() }
 
 pub fn Round.uncover(edit self) { @covered = none }
+
+pub spec fn is_same_but_for_cover(round: Round, earlier: Round) -> Bool {
+  identical(round, Round { ..earlier, covered: round.covered })
+}
 
 // Whether the labels have changed since the basket's first character.
 pub fn Round.is_late(self) -> Bool { @shown().number != @live.number }
@@ -117,7 +141,7 @@ pub fn Round.is_last_board(self) -> Bool { @change_interval * (@live.number + 1)
 pub fn Round.pass_time(edit self, time: Duration) {
   claim @draft == old @draft and @list == old @list
   claim @elapsed == old @elapsed + time and @change_interval == old @change_interval
-  claim @time_limit == old @time_limit
+  claim @time_limit == old @time_limit and @covered == old @covered
   claim if (old self).is_last_board() { @live == old @live }
 
   seen = @seen().prices
@@ -137,6 +161,7 @@ pub spec fn Round.keys(self) -> [Char] {
 }
 
 pub fn Round.type_char(edit self, char: Char) {
+  proved require @covered is none
   claim @draft is not none
   claim @keys() == (old self).keys() + [char]
   claim identical(self, Round { ..old self, draft: @draft })
