@@ -33,7 +33,7 @@ There's no grace period after a change: your first character holds the labels th
 For any shelves, list and basket:
 - **Typing.** A character goes on the end of the basket, deleting takes off just the last one, and starting over empties it. The one exception is a first character after the labels have changed behind the rules, which isn't typed.
 - **The shorthand.** Each letter takes the number just before it, or else one, of its own label's pack, and no two labels share a letter. A text is mistyped just when it has a character that's no letter on the shelves, digit, space, comma or plus, a number without its letter, or over 99 of a pack.
-- **Held prices.** A basket's first character holds the prices that were shown last, never ones that came up behind the rules, and they stay the same until it's emptied. The basket is charged at them, and compared with the cheapest basket at them. If the last labels run out with nothing typed, the cheapest basket is worked out at those.
+- **Held prices.** A basket's first character holds the prices that were shown last, never ones that the rules have kept out of sight, and they stay the same until it's emptied. The basket is charged at them, and compared with the cheapest basket at them. If the last labels run out with nothing typed, the cheapest basket is worked out at those.
 - **What the notes compare with.** When one set of labels replaces another, it's compared with the set that was shown last, however many passed during a hold or behind the rules. Nothing else changes what it's compared with. Choosing a note's words is only tested.
 - **The register** accepts a basket just when it isn't mistyped and it fills the list. When time runs out, it also accepts one whose only fault is a number at the end that's waiting for its letter, and leaves that number out. Any other scores 0. It charges for each typed pack once, either in a 3 for 2 or toward the coupon, and no other division of them costs less. It never charges for a pack whose letter wasn't typed, and a total is never negative.
 - **The cheapest basket** fills the list, and no basket that fills it rings up for a cent less. A basket with the same packs is charged the same total.
