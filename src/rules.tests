@@ -127,11 +127,25 @@ test "a first character doesn't hold labels that changed behind the rules, but s
   expect play.press("2c 2f\r") == watching.press("2c 2f\r")
 }
 
+test "a basket that's typed over new labels isn't taken, and can be typed after going back" {
+  var play = Play.new(42), watching = Play.new(42)
+  _ = play.press("\r?")
+  _ = watching.press("\r")
+  rules = play.wait(9s)
+  expect play.press("3a 2b f{backspace}") == rules
+
+  shelves = play.press("\r")
+  expect shelves == watching.wait(9s) and shelves.contains("Your first character holds the prices.")
+  receipt = play.press("4a 3e\r")
+  expect reader.receipts(receipt).0.total == 770 and receipt.contains("Score 100   ★ 1")
+}
+
 test "a basket that's under way takes its next character after a change" {
   var play = Play.new(42)
   _ = play.press("\rc 2?")
   expect key_line(play.wait(9s)).contains("carry on typing")
-  expect reader.receipts(play.press("d e\r")).0.total == 900
+  receipt = play.press("d e\r")
+  expect reader.receipts(receipt).0.total == 900 and receipt.contains("Score 100   ★ 0")
 }
 
 test "the rules fit over the shelves at the slowest pace" {
