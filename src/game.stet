@@ -235,6 +235,14 @@ pub fn Game.edit_basket(edit self, change: Edit) {
     identical(@phase, old @phase) and @is_reading == old @is_reading
   }
 
+  // A character that isn't typed changes nothing. So the next isn't typed either, and no basket
+  // lacks its beginning.
+  claim if change is :add(char) and not identical(self, old self) {
+    old @phase is :shopping(before)
+      and @phase is :shopping(after)
+      and after.keys() == before.keys() + [char]
+  }
+
   if @is_reading and @phase is :shopping(current) {
     // Nobody is charged prices that they haven't seen, so such a first character only shows them.
     would_hold_unseen = change is :add(_) and current.has_unseen_labels()

@@ -241,3 +241,26 @@ test "a first character holds the last labels on the screen, whenever the rules 
     }
   }
 }
+
+// The player waits for `ms`, and then types a space or a letter.
+data Stroke { ms: Lag, is_space: Bool }
+
+test "what's typed over the rules is taken whole or not at all, whenever the labels change" (
+  seed: u32,
+  has_begun: Bool,
+  strokes: [Stroke; 4],
+) {
+  var play = Play.rush(seed, 300ms), whole = if has_begun { "2" } else { "" }
+  _ = play.press("{whole}?")
+  for at, stroke in strokes {
+    key = if stroke.is_space { " " } else { "abcd"[at..at + 1] }
+    _ = play.wait(1ms * stroke.ms)
+    screen = play.press(key)
+    whole.add(key)
+    expect if screen.contains("╭ Basket") {
+      play.typed() == whole
+    } else {
+      play.typed() == "" and not has_begun
+    }
+  }
+}
