@@ -1,7 +1,7 @@
 # Notes
 
 ## Open questions about the spec
-- What should a basket's first character do over the rules, once the labels have changed behind them? The ticket for ? says that no keystroke is lost, but rule 1 forbids holding prices that were never on the screen, and holding the old ones would let reading buy thinking time. So that one key only brings back the shelves, and the line under the rules warns of it. If the labels haven't changed, the character is typed, and holds the ones that the rules covered.
+None.
 
 ## Rules that must always hold
 1. I'm charged the prices, pack sizes and offers that were on the screen when I typed my basket's first character.
@@ -18,6 +18,7 @@
 12. Rush hour charges and scores a basket just as the ordinary game does.
 13. Opening the rules and putting them away never changes my basket, my score or the saved runs.
 14. A second spent on the rules while I'm shopping costs just what any other second of shopping does.
+15. Typing over the rules never gives me a basket with its beginning missing.
 
 ## Other rules
 - The first list is always fourteen eggs and two kilos of rice. The first three lists have two products, and later ones have three.
@@ -35,7 +36,7 @@
 - When time runs out, a number at the very end that's still waiting for its letter is left out, though Enter refuses one. A basket that then fills the list is rung up at its held prices, with no star, and the receipt says if a number was left out. One that doesn't scores 0. So does one with any other mistake, such as a number over 99, and the receipt names it.
 - For half a second after a receipt or the results appear, Enter and q do nothing. After a time-out the pause is a second and a half. An ignored key is dropped, and doesn't lengthen the pause. Ctrl-C always quits at once. The opening rules and the shopping screen have no pause.
 - A pause runs on behind the rules, where it stops q but not ?, Esc or Enter. An Enter that puts the rules away from a receipt or the results leaves at least half a second of pause, for rule 8. Esc and ? add none.
-- While I'm shopping, typing or deleting over the rules puts them away and edits the basket. Ctrl-U counts as deleting, and q as typing. Over a receipt or the results, only ?, Esc, Enter, q and Ctrl-C do anything.
+- While I'm shopping, typing or deleting over the rules puts them away and edits the basket, unless they hide new labels from an empty one. Ctrl-U counts as deleting, and q as typing. Over a receipt or the results, only ?, Esc, Enter, q and Ctrl-C do anything.
 - The rules that ? brings back leave out the score to beat. Once the ordinary game's first list is over, they say that the eggs and rice are list 1, and not that I need them.
 - A receipt ends with what's spare of the list's products. If there's none, it says so, and names any mints.
 - A receipt that's too long for the window is drawn without its border and title, so that it keeps every row.

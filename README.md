@@ -11,7 +11,7 @@ A shopping arithmetic race for the terminal. Type the cheapest basket that fills
 ## How to play
 - Each label has a letter. `3a d` is three of pack a and one of d, and so are `3ad` and `aaad`. Enter rings it up, Backspace deletes, Esc starts over and Ctrl-C quits.
 - Your first character holds the prices on the screen, and those are what you pay.
-- **? brings back the rules** while you shop, on a receipt or on the results. Another ?, Esc or Enter puts them away, and while you shop so does typing or deleting. The clock and the labels don't wait for you. If your basket is empty and the labels change behind the rules, your first character isn't typed, and only brings back the shelves. Look before you type on, since the next one holds the new prices.
+- **? brings back the rules** while you shop, on a receipt or on the results. Another ?, Esc or Enter puts them away, and while you shop so does typing or deleting. The clock and the labels don't wait for you. If your basket is empty and the labels change behind the rules, typing and deleting do nothing until you go back, and the line under the rules says so.
 - **3 for 2:** of three identical packs, one is free.
 - **The coupon** needs a minimum spend, and packs in a 3 for 2 don't count toward it. The register divides your packs between the offers in the way that costs you least. Extra packs, or mints, can make a basket cheaper.
 - The ordinary game has five lists, and each lasts for six sets of labels. The cheapest basket scores 100, and each 1% over it costs 2 points. Ring up 80 points or more before the labels change again for a ★.
@@ -31,7 +31,7 @@ There's no grace period after a change: your first character holds the labels th
 
 ## What's proved
 For any shelves, list and basket:
-- **Typing.** A character goes on the end of the basket, deleting takes off just the last one, and starting over empties it. The one exception: if the basket is empty and the labels have changed behind the rules screen, the first character is lost, and only brings back the shelves.
+- **Typing.** A character goes on the end of the basket, deleting takes off just the last one, and starting over empties it. The one exception: if the basket is empty and the labels have changed behind the rules screen, typing and deleting change nothing at all. So a character that isn't typed never lets the next one through.
 - **The shorthand.** Each letter takes the number just before it, or else one, of its own label's pack, and no two labels share a letter. A text is mistyped just when it has a character that's no letter on the shelves, digit, space, comma or plus, a number without its letter, or over 99 of a pack.
 - **Held prices.** A basket's first character holds the prices on the shelves, never ones that the rules screen is still hiding. They stay the same until the basket is emptied, and both your total and the cheapest are worked out at them. If the last labels run out with nothing typed, the cheapest basket is worked out at those.
 - **The labels' notes** compare each new set of labels with the set that was shown last, however many changes passed during a hold or behind the rules screen. Choosing a note's words is only tested.

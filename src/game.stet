@@ -219,10 +219,10 @@ pub fn Game.pass_time(edit self, time: Duration) {
 
 pub fn Game.edit_basket(edit self, change: Edit) {
   claim @outcomes == old @outcomes and @race == old @race and @pause_left == old @pause_left
-  claim if old @phase is :shopping(before) {
+  claim if old @phase is :shopping(before) and not is_blind(before) {
     @phase is :shopping(after)
       and not @is_reading
-      and after.keys() == if is_blind(before, change) { [] } else { edited(before.keys(), change) }
+      and after.keys() == edited(before.keys(), change)
       and after.list == before.list
       and after.live == before.live
       and after.elapsed == before.elapsed
@@ -232,7 +232,7 @@ pub fn Game.edit_basket(edit self, change: Edit) {
         true
       }
   } else {
-    identical(@phase, old @phase) and @is_reading == old @is_reading
+    identical(self, old self)
   }
 
   // A character that isn't typed changes nothing. So the next isn't typed either, and no basket
@@ -243,13 +243,11 @@ pub fn Game.edit_basket(edit self, change: Edit) {
       and after.keys() == before.keys() + [char]
   }
 
-  if @is_reading and @phase is :shopping(current) {
-    // Nobody is charged prices that they haven't seen, so such a first character only shows them.
-    would_hold_unseen = change is :add(_) and current.has_unseen_labels()
-    @toggle_rules()
-    if would_hold_unseen { return }
-  }
+  // Nobody is charged prices that they haven't seen, so the player has to go back to them first.
+  can_edit = @phase is :shopping(current) and not current.has_unseen_labels()
+  if not can_edit { return }
 
+  if @is_reading { @toggle_rules() }
   @refusal = none
   if edit @phase is :shopping(current) {
     match change {
@@ -260,12 +258,9 @@ pub fn Game.edit_basket(edit self, change: Edit) {
   }
 }
 
-// Whether this is a basket's first character, and the labels have changed behind the rules.
-spec fn is_blind(round: Round, change: Edit) -> Bool {
-  change is :add(_)
-    and round.draft is none
-    and round.covered is some(board)
-    and board.number != round.live.number
+// Whether the basket is empty, and the labels have changed behind the rules.
+spec fn is_blind(round: Round) -> Bool {
+  round.draft is none and round.covered is some(board) and board.number != round.live.number
 }
 
 spec fn edited(keys: [Char], change: Edit) -> [Char] {

@@ -116,14 +116,15 @@ test "when time runs out, the receipt takes the rules' place" {
   expect second.contains("List 2 of 5") and reader.shelves(second).list.size == 2
 }
 
-test "a first character doesn't hold labels that changed behind the rules, but shows them" {
+test "typing and deleting do nothing while the rules hide new labels" {
   var play = Play.new(42), watching = Play.new(42)
   _ = play.press("\r?")
   _ = watching.press("\r")
   expect key_line(play.wait(7900ms)).contains("carry on typing")
-  expect key_line(play.wait(100ms))
-    == "?, Esc or Enter go back   New labels: your first key will only show them"
-  expect play.press(each("c", "q")) == watching.wait(8s) and not play.session.has_quit()
+  rules = play.wait(100ms)
+  expect key_line(rules) == "?, Esc or Enter go back   New labels: you must go back before you type"
+  for key in ["c", "2", " ", "q", backspace, "\x08", "\x15"] { expect play.press(key) == rules }
+  expect play.press(each("?", escape, "\r")) == watching.wait(8s) and not play.session.has_quit()
   expect play.press("2c 2f\r") == watching.press("2c 2f\r")
 }
 

@@ -60,7 +60,7 @@ test "after the rules, the notes compare with the labels that they covered" {
   var play = Play.new(42)
   _ = play.press("\r?")
   _ = play.wait(17s)
-  screen = play.press(each("?", escape, "\r", backspace, "a"))
+  screen = play.press(each("", backspace, "a") + each("?", escape, "\r"))
   expect notes_on(screen) == "a ▲ $0.05, c new size, e new size"
   expect notes_on(play.wait(8s)) == "a ▲ $0.30, d offer over, e new size"
 }

@@ -111,7 +111,7 @@ fn rules(state: Game) {
 fn key_help(state: Game) -> Str {
   match state.phase {
     :shopping(current) if current.has_unseen_labels() =>
-      "?, Esc or Enter go back   New labels: your first key will only show them"
+      "?, Esc or Enter go back   New labels: you must go back before you type"
     :shopping(_) if state.is_reading =>
       "?, Esc or Enter go back, or just carry on typing   Ctrl-C quit"
     _ if state.is_reading => "?, Esc or Enter go back   q quit"
