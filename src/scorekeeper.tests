@@ -37,6 +37,7 @@ fn play_run(game: HostProcess, basket: Str) {
   _ = go_on(game, "on the clock")
   var receipt = press(game, "{basket}\r", "Enter go on")
   while not receipt.contains("The run is over.") {
+    expect not receipt.contains("saved")
     has_three = go_on(game, "on the clock").count("need ") == 3
     receipt = press(game, if has_three { "9c 9f 9i\r" } else { "9c 9f\r" }, "Enter go on")
   }
@@ -229,5 +230,47 @@ test "a run that the clock cut off sets the score to beat, for its own pace" wit
     expect not screen(open("--rush --scores best --seconds 20")).contains("to beat")
     expect not press(waiting, "r", "r rush hour").contains("to beat")
     _ = press(waiting, "r", "Score to beat: 100")
+  })
+}
+
+fn top_row(screen: Str) -> Text { screen.lines()[1].trim() }
+
+test "with no folder, the opening rules warn, and only the last receipt says it wasn't saved"
+    with scenarios {
+  scenarios.run(program.main, autostart: false, () => {
+    usual = screen(open("--rush --scores best"))
+    game = open("--rush --scores no/x")
+    expect top_row(screen(game)) == "Runs won't be saved: the file has no folder to go in (no/x)"
+    expect screen(game).lines()[2..] == usual.lines()[2..]
+
+    play_run(game, "c f")
+    expect screen(game).contains("This run wasn't saved.")
+    wait(1s)
+    game.type_text("q")
+    expect game.wait_for_exit(1s) == 0
+    expect not main_host().edit_disk((edit disk) => disk.is_folder("no"))
+  })
+}
+
+test "only rush hour's opening rules warn of a file that holds something else" with scenarios {
+  scenarios.run(program.main, autostart: false, files: [("best", "\n")], () => {
+    game = open("--scores best")
+    ordinary = screen(game)
+    expect top_row(ordinary) == ""
+    expect top_row(press(game, "r", "Rush hour:"))
+      == "Runs won't be saved: the file holds something else (best)"
+    expect press(game, "r", "r rush hour") == ordinary and read_file("best") == "\n"
+  })
+}
+
+test "an empty or missing file gets no warning, and looking changes nothing" with scenarios {
+  scenarios.run(program.main, autostart: false, files: [("scores/empty", "")], () => {
+    changes = main_host().edit_disk((edit disk) => disk.changes_tried)
+    game = open("--rush --scores {each("scores/empty", "scores/new", "new")}")
+    expect top_row(screen(game)) == ""
+    game.type_text("q")
+    expect game.wait_for_exit(1s) == 0
+    expect main_host().edit_disk((edit disk) => disk.changes_tried) == changes
+    expect read_file("scores/new") is none and read_file("new") is none
   })
 }
