@@ -1,4 +1,6 @@
 // These tests run whole copies of the game on a simulated machine, and type at their terminals.
+import file_details
+import io
 import system { FsError }
 import extra/tui
 import server/scenarios { HostProcess, becomes_true, main_host, read_file, start_command, wait }
@@ -272,5 +274,77 @@ test "an empty or missing file gets no warning, and looking changes nothing" wit
     expect game.wait_for_exit(1s) == 0
     expect main_host().edit_disk((edit disk) => disk.changes_tried) == changes
     expect read_file("scores/new") is none and read_file("new") is none
+  })
+}
+
+// What may become of the scores file. `can_foresee` is whether a look shows how a save will go.
+table Place      | path: Str      | can_foresee: Bool {
+  new_file       | "data/new"     | true
+  empty_file     | "data/empty"   | true
+  link           | "link"         | true
+  other_contents | "data/hello"   | true
+  unreadable     | "data/denied"  | true
+  folder         | "data"         | true
+  pipe           | "pipe"         | true
+  no_folder      | "no/x"         | true
+  missing_folder | "no/"          | true
+  below_a_file   | "data/hello/x" | true
+  broken_link    | "broken"       | true
+  full_disk      | "data/new"     | false
+  spoiled_later  | "data/empty"   | false
+}
+
+fn make_places() {
+  io.make_folders("data")
+  io.save("data/empty", "")
+  io.save("data/denied", "")
+  io.save("data/hello", "hello")
+  file_details.make_pipe("pipe", 0x180)
+  file_details.make_symlink("data/linked", "link")
+  file_details.make_symlink("no/x", "broken")
+}
+
+fn has_saved_run() -> Bool {
+  ["new", "empty", "linked", "hello", "denied"].any(name => {
+    (read_file("data/{name}") else "").contains(`"points":68`)
+  })
+}
+
+test "wherever q would quit, the screen says if the run isn't on the disk, and the rules foretell it"
+    with scenarios {
+  place = each(Place.all)
+  scenarios.run(program.main, autostart: false, () => {
+    main_host().run_function(() => make_places() catch e { panic("{e}") })
+    main_host().edit_disk((edit disk) => {
+      disk.denied = ["data/denied"]
+      if place is :full_disk { disk.free_bytes = 0 }
+    })
+
+    changes = main_host().edit_disk((edit disk) => disk.changes_tried)
+    game = open("--rush --scores {place.path}")
+    warning = top_row(screen(game))
+    expect main_host().edit_disk((edit disk) => disk.changes_tried) == changes
+    if place is :spoiled_later { scenarios.write_file(place.path, "hello") }
+
+    if each(true, false) {
+      play_run(game, "c f")
+    } else {
+      _ = press(game, "\rc f?", "go back")
+      wait(92s)
+    }
+
+    is_saved = has_saved_run()
+    expect is_saved == (place is :new_file | :empty_file | :link)
+    for shown in [screen(game), press(game, "?", "go back")] {
+      expect shown.contains("This run wasn't saved") == not is_saved and not shown.contains("…")
+    }
+
+    _ = press(game, "?", "The run is over.")
+    expect go_on(game, "Rush hour is over").contains("({place.path})") == not is_saved
+    expect if is_saved or not place.can_foresee {
+      warning == ""
+    } else {
+      warning.starts_with("Runs won't be saved: ") and warning.ends_with(" ({place.path})")
+    }
   })
 }
