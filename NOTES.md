@@ -37,7 +37,7 @@ None.
 - For half a second after a receipt or the results appear, Enter and q do nothing. After a time-out the pause is a second and a half. An ignored key is dropped, and doesn't lengthen the pause. Ctrl-C always quits at once. The opening rules and the shopping screen have no pause.
 - A pause runs on behind the rules, where it stops q but not ?, Esc or Enter. An Enter that puts the rules away from a receipt or the results leaves at least half a second of pause, for rule 8. Esc and ? add none.
 - While I'm shopping, typing or deleting over the rules puts them away and edits the basket, unless they hide new labels from an empty one. Ctrl-U counts as deleting, and q as typing. Over a receipt or the results, only ?, Esc, Enter, q and Ctrl-C do anything.
-- The rules that ? brings back leave out the score to beat. Once the ordinary game's first list is over, they say that the eggs and rice are list 1, and not that I need them.
+- The rules that ? brings back leave out the score to beat, and the warning that runs won't be saved. Once the ordinary game's first list is over, they say that the eggs and rice are list 1, and not that I need them.
 - A receipt ends with what's spare of the list's products. If there's none, it says so, and names any mints.
 - A receipt that's too long for the window is drawn without its border and title, so that it keeps every row.
 - The clock, which also times those pauses, stops while the game is suspended, while a busy machine holds it up, and while its window is too small. In a window that's too small, the game's keys do nothing, even q, and Ctrl-C quits.
@@ -48,7 +48,8 @@ None.
 - Time is counted in beats of a tenth of a second, so the time that's taken for a list can be off by up to one beat.
 - A receipt gives its whole loss, even if the clock had less than that left.
 - A basket that's rung up because the clock ran out neither earns nor loses time, and has no star even if the labels never changed. It counts among the run's baskets, as one that scored 0 does. A list with no sale doesn't.
-- The score to beat is the points of the best run at this pace. The file is read for it each time that rush hour is chosen.
+- The score to beat is the points of the best run at this pace. The file is read for it, and for the warning that runs won't be saved, each time that rush hour is chosen. Looking makes and changes nothing.
 - The results show the table as it was when the run's last receipt appeared. They say so if the run scored 0 or didn't get in.
+- The last receipt, and the rules over it, say that the run wasn't saved whenever the results will name a problem with the file. The warning on the opening rules doesn't stop a save from being tried.
 - An empty scores file means no runs yet, as a missing one does. A missing folder isn't made, so the run isn't saved.
 - A save waits up to five seconds for another game's, and the screen and keys wait with it. A run that couldn't be saved isn't tried again, but the next run is.

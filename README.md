@@ -24,7 +24,8 @@ Press r on the opening rules screen, or start with `--rush`, to race on one cloc
 - The first list's target is 70 points, and each one after it is 2 higher, up to 100. A basket earns a second for each point over its target, or two with a ★. It loses a second for each point under, 30 at most.
 - The run ends when the clock is empty. If it runs out while you shop, what you've typed is rung up as at any time-out, and earns points but no time.
 - The five best runs are kept for each value of `--seconds`. More points rank higher, then more stars, then the earlier run. A run is saved when its last receipt appears, unless it scored 0.
-- The tables are in `.beat-the-prices-scores` in your home folder, or in the file given by `--scores FILE`. Several games can share it. If it can't be read or saved, or holds anything else, it's left alone and the results say why.
+- The tables are in `.beat-the-prices-scores` in your home folder, or in the file given by `--scores FILE`. Several games can share it. If it can't be read or saved, or holds anything else, it's left alone, the last receipt says that the run wasn't saved, and the results say why.
+- The opening rules warn that runs won't be saved if the file can't be read, holds something else or has no folder to go in. They only look, so they don't warn of a failure that only saving would reveal, such as a full disk or a folder that you can't write to.
 
 ## On a slow terminal
 There's no grace period after a change: your first character holds the labels that the game drew last. They can differ from the ones that you saw if the key comes within about 0.15 s of a change, if your connection is slow, or if your terminal takes no output for over half a second. The screen then shows the prices that were held, and Esc lets them go.

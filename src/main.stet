@@ -49,7 +49,7 @@ fn run_on_screen(edit state: Game, scores: Path?) -> ui.Ending {
   ending
 }
 
-// Without a usable home folder the game can still be played, and its results say what's wrong.
+// Without a usable home folder the game can still be played, and its screens say what's wrong.
 fn scores_path(options: Options) -> Path? {
   if options.scores is some(file) { return file.path() }
   settings.path("HOME/.beat-the-prices-scores") catch _ { none }

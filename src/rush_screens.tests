@@ -153,6 +153,26 @@ test "the longest shelves and receipt keep all their rows in rush hour" {
   expect top_row(receipt) == "Target 76 points   Lost 30s   Clock 258s → 228s"
 }
 
+test "the longest receipt keeps all its rows when it says that the run wasn't saved" {
+  var play = Play.new(42)
+  _ = play.press("r")
+  _ = play.go_to_list(3)
+  play.state.pass_time(250s)
+  receipt = play.press("99a99b99c99d99e99f99g99h99i99j\r")
+  play.state.set_standings(Standings { problem: "the disk is full" })
+  expect play.screen().lines()[..21] == receipt.lines()[..21]
+  expect play.screen().lines()[21].trim()
+    == "Enter go on   ? rules   q quit   This run wasn't saved. The results say why."
+}
+
+test "a long path in the warning is cut short, and the rules stay whole" {
+  var play = Play.new(42)
+  usual = play.press("r")
+  play.state.set_standings(Standings { problem: "access is denied ({"folder/".repeat(600)}x)" })
+  expect top_row(play.screen()).starts_with("Runs won't be saved: access is denied (folder/")
+  expect play.screen().lines()[2..] == usual.lines()[2..]
+}
+
 test "every screen of a very long run fits" {
   var play = Play.rush(4294967295, 1h)
   for _ in 0..200 {
@@ -166,13 +186,15 @@ test "every screen of a very long run fits" {
   expect shopping.contains("List 201   Score 20000   ★ 200")
     and shopping.contains("570s on the clock")
   play.state.pass_time(570s)
-  receipt = play.wait(1500ms)
+  _ = play.wait(1500ms)
 
   // The fullest results have five runs, and a reason why this one wasn't saved.
   var best = Table.new()
   run = Run { points: 999_999_999_999, baskets: 9_999_999_999, stars: 0, shop: 4294967295 }
   for _ in 0..5 { _ = best.add(run) }
   play.state.set_standings(Standings { best, place: 4, problem: "the disk is full" })
+  receipt = play.screen()
+  expect receipt.contains("The run is over.") and receipt.contains("wasn't saved")
   results = play.press("\r")
   for text in ["20000 points, 200 baskets", "← this run", "is full", "--seed 4294967295"] {
     expect results.contains(text)

@@ -1,7 +1,9 @@
 // The file that keeps rush hour's best runs, with a table for each pace.
+import file_details
 import io
 import json { Json }
 import system { FsError }
+import unix { FileInfo }
 import ./best_runs { Run, Table, is_added, keeps_the_best }
 
 // Full tables for all 3,600 paces take less than 2 MB, so a larger file than this is someone
@@ -29,6 +31,16 @@ pub fn Problem.message(self) -> Text {
   }
 }
 
+// The opening rules have just one row for the warning, the reason and the path.
+pub fn Problem.warning(self) -> Text {
+  match self {
+    :not_scores => "the file holds something else"
+    :disk(:missing) => "the file has no folder to go in"
+    :disk(:not_file) => "it's a pipe, a socket or a device"
+    :disk(_) => @message()
+  }
+}
+
 // `place` is the new run's position, if it got in.
 pub data Saved { best: Table, place: Size? }
 
@@ -43,6 +55,16 @@ pub fn load(path: Path, pace: Int) -> Table {
   }
 
   parse(contents).table_for(pace)
+}
+
+// Fails with `missing` if the file has no folder to go in. This makes and changes nothing.
+pub fn check_folder(path: Path) {
+  // A name that ends in a slash can only be a folder's, and a save follows a link.
+  if path.display().ends_with("/") { fail Problem.disk(:missing) }
+  target = file_details.resolve_link(path) catch e { fail Problem.disk(e.reason) }
+
+  // The limits list only the file, so they would deny `io.stat` of its folder.
+  if FileInfo.open_parent(target, :read) is :failed(reason) { fail Problem.disk(reason) }
 }
 
 // Adds a run to the table as it is now, which other games may have changed. If this fails, the file

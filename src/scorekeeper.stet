@@ -1,7 +1,7 @@
 // Saves each run of rush hour as it ends, and gives the game the table to show.
 import ./best_runs { Run, Standings }
 import ./game { Game }
-import ./score_file { Problem }
+import ./score_file
 
 // Call this after every event, and before the screen is drawn. `file` is none if there's no home
 // folder and none was named.
@@ -30,6 +30,7 @@ fn standings_for(file: Path?, state: Game) -> Standings {
     else return Standings { problem: "there's no home folder, so name a file with --scores" }
 
   pace = state.change_interval.seconds()
+  if state.phase is :welcome { return look_ahead(path, pace) }
   if state.score() == 0 { return look_up(path, pace) }
 
   run = Run {
@@ -41,16 +42,32 @@ fn standings_for(file: Path?, state: Game) -> Standings {
 
   saved = score_file.save(path, pace, run) catch e {
     // A file that can't be saved may still have a table to show.
-    return Standings { ..look_up(path, pace), problem: explain(e, path) }
+    return Standings { ..look_up(path, pace), problem: explain(e.message(), path) }
   }
 
   Standings { best: saved.best, place: saved.place }
 }
 
 fn look_up(path: Path, pace: Int) -> Standings {
-  best = score_file.load(path, pace) catch e { return Standings { problem: explain(e, path) } }
+  best = score_file.load(path, pace) catch e {
+    return Standings { problem: explain(e.message(), path) }
+  }
+
   Standings { best }
 }
 
+// Before a run, finds the table, and any reason that's already plain why it won't be saved.
+fn look_ahead(path: Path, pace: Int) -> Standings {
+  var standings = Standings {}
+  {
+    standings.best = score_file.load(path, pace)
+    score_file.check_folder(path)
+  } catch e {
+    standings.problem = explain(e.warning(), path)
+  }
+
+  standings
+}
+
 // The reason comes first, since a long path is cut short.
-fn explain(problem: Problem, path: Path) -> Text { "{problem.message()} ({path.display()})" }
+fn explain(reason: Str, path: Path) -> Text { "{reason} ({path.display()})" }

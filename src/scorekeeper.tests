@@ -186,7 +186,10 @@ test "on a full disk the results say why and show the old table, and the next ru
 
 test "with no home folder a run can be played, and the results say what to do" with scenarios {
   scenarios.run(program.main, autostart: false, settings: ["HOME="], () => {
-    results = results_of(open("--rush"), "c f")
+    game = open("--rush")
+    expect top_row(screen(game))
+      == "Runs won't be saved: there's no home folder, so name a file with --scores"
+    results = results_of(game, "c f")
     expect results.contains("This run wasn't saved")
       and results.contains("name a file with --scores")
   })

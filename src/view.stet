@@ -5,7 +5,7 @@ import ./game { Game, list_sizes }
 import ./receipt_screen
 import ./rush_screens
 import ./shopping_screen
-import ./styles { accent, badge, muted }
+import ./styles { accent, bad, badge, muted }
 import ./summary_screens
 
 // The game's clock moves on by this much at each beat.
@@ -54,7 +54,7 @@ fn page(state: Game, rows: Size) {
     ui.column(height: :fill, padding: (1, 0), () => {
       top_row(state)
       ui.column(height: :fill, () => screen(state))
-      ui.label(key_help(state), style: muted)
+      bottom_row(state)
     })
   })
 }
@@ -74,6 +74,8 @@ fn title_bar(state: Game) {
 // uses the gap under the title.
 fn top_row(state: Game) {
   match state.phase {
+    :welcome if state.standings?.problem is some(problem) =>
+      ui.label("Runs won't be saved: {problem}", bad)
     :shopping(current) if state.is_reading =>
       shopping_screen.time_left(current, state.race is not none)
     :shopping(_) if state.race is some(race) => rush_screens.target_row(race)
@@ -106,6 +108,16 @@ fn rules(state: Game) {
       if state.is_reading { none } else { state.standings },
     )
   }
+}
+
+// A player may quit from the last receipt, or from the rules over it, and never see the results.
+fn bottom_row(state: Game) {
+  ui.row(gap: 3, () => {
+    ui.label(key_help(state), style: muted)
+    if state.phase is :receipt(_) and state.standings?.problem is not none {
+      ui.label("This run wasn't saved. The results say why.", bad)
+    }
+  })
 }
 
 fn key_help(state: Game) -> Str {

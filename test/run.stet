@@ -7,6 +7,8 @@ import settings
 import tasks
 import extra/tui
 
+const warning = "Runs won't be saved"
+
 // `screen` is a terminal emulator, which plays the program's output.
 type Player { terminal: net.ConnId, screen: tui.Pane }
 
@@ -68,6 +70,10 @@ fn play(edit player: Player) {
 fn play_rush(edit player: Player, rules: Str, results: Str) {
   player.press("", "Enter start")
   player.press("r", rules)
+  if player.text().contains(warning) != rules.contains(warning) {
+    panic("it warned for no reason: {player.text()}")
+  }
+
   player.press("\r", "on the clock")
   player.press("c f\r", "Enter go on")
   while not player.text().contains("The run is over.") {
@@ -115,5 +121,12 @@ fn main() {
   // Nobody ever writes to this pipe, so reading it would hang the game.
   io.make_folders("piped")
   file_details.make_pipe("piped/.beat-the-prices-scores", 0x180)
-  with_game("piped", shop_42, (edit player) => play_rush(edit player, "Rush hour:", "wasn't saved"))
+  with_game("piped", shop_42, (edit player) => play_rush(edit player, warning, "wasn't saved"))
+
+  // Only the built program is held to the limits, which don't list the file's folder.
+  with_game("no", shop_42, (edit player) => {
+    play_rush(edit player, "{warning}: the file has no folder", "wasn't saved")
+  })
+
+  if io.exists("no") { panic("the missing folder was made") }
 }
