@@ -139,6 +139,18 @@ test "a run that scores 0 or is quit isn't saved" with scenarios {
   })
 }
 
+test "y after q exits with 0, Ctrl-C after q doesn't ask, and neither saves" with scenarios {
+  (key, code) = each(("y", 0), ("\x03", 130))
+  scenarios.run(program.main, autostart: false, () => {
+    game = open("--rush --scores best")
+    _ = press(game, "\rc 2d e\r", "Earned 60s")
+    wait(1s)
+    _ = press(game, "q", "This run won't be saved")
+    game.type_text(key)
+    expect game.wait_for_exit(1s) == code and read_file("best") is none
+  })
+}
+
 test "a run that ranks below five others doesn't get in, but does at another pace" with scenarios {
   scenarios.run(program.main, autostart: false, () => {
     main_host().run_function(
