@@ -1,5 +1,5 @@
 // q asks before it throws a run away.
-import ./player { Play }
+import ./player { Play, backspace, best_text, current_round, escape }
 
 const question = "Quit? This run won't be saved. Press y to quit, or any other key to stay."
 
@@ -30,4 +30,55 @@ test "in the ordinary game, q on the first receipt quits without asking" {
   _ = play.wait(1s)
   _ = play.press("q")
   expect play.session.has_quit()
+}
+
+type Key = q | y | capital_y | rules | enter | esc | erase | letter | tab | arrow | ctrl_u
+
+table Key.bytes(self) -> Str {
+  :q         => "q"
+  :y         => "y"
+  :capital_y => "Y"
+  :rules     => "?"
+  :enter     => "\r"
+  :esc       => escape
+  :erase     => backspace
+  :letter    => "a"
+  :tab       => "\t"
+  :arrow     => "\x1b[D"
+  :ctrl_u    => "\x15"
+}
+
+// Any list that's open is rung up first, cheaply or dearly, and then the keys follow at once or
+// after a wait.
+data Turn { is_dear: Bool, waits: Bool, starts_with_q: Bool, keys: [Key; 2] }
+
+test "a run under way ends only by y at the question, which changes nothing else" (
+  seed: u32,
+  turns: [Turn; 8],
+) {
+  // The twin leaves out each q that should only ask.
+  var play = Play.rush(seed), twin = Play.rush(seed), is_asked = false
+  for turn in turns {
+    if play.state.phase is :shopping(current) {
+      basket = "\x15{best_text(current)}{if turn.is_dear { " 99a" } else { "" }}\r"
+      expect play.press(basket) == twin.press(basket)
+    }
+
+    if turn.waits { _ = (play.wait(500ms), twin.wait(500ms)) }
+    for key in (if turn.starts_with_q { [Key.q] } else { List<Key>() }) + copy turn.keys[..] {
+      is_run_at_stake = twin.state.phase is :receipt(_) and not twin.state.is_over()
+      is_q_heard = key is :q and twin.state.phase is not :shopping(_) and not twin.state.is_paused()
+      screen = play.press(key.bytes())
+      expect play.session.has_quit()
+        == ((is_asked and key is :y) or (is_q_heard and not is_run_at_stake))
+      if play.session.has_quit() { return }
+
+      is_asked = is_q_heard
+      if is_asked {
+        expect key_line(screen) == question and screen.lines()[..21] == twin.screen().lines()[..21]
+      } else {
+        expect screen == twin.press(key.bytes())
+      }
+    }
+  }
 }
