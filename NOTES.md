@@ -19,6 +19,7 @@ None.
 13. Opening the rules and putting them away never changes my basket, my score or the saved runs.
 14. A second spent on the rules while I'm shopping costs just what any other second of shopping does.
 15. Typing over the rules never gives me a basket with its beginning missing.
+16. Pressing q never loses me a run without warning.
 
 ## Other rules
 - The first list is always fourteen eggs and two kilos of rice. The first three lists have two products, and later ones have three.
@@ -41,7 +42,7 @@ None.
 - A receipt ends with what's spare of the list's products. If there's none, it says so, and names any mints.
 - A receipt that's too long for the window is drawn without its border and title, so that it keeps every row.
 - The clock, which also times those pauses, stops while the game is suspended, while a busy machine holds it up, and while its window is too small. In a window that's too small, the game's keys do nothing, even q, and Ctrl-C quits.
-- Pasted text is ignored. Outside a pause, the q key quits from the opening rules, a receipt or the results.
+- Pasted text is ignored. Outside a pause, the q key quits from the opening rules, a receipt or the results, but asks first in the middle of a run, even one with no points. The question takes the place of the line of keys, and stays until the next key. Only a small y answers it.
 - Playing again moves on to the next shop number, in the same kind of game. The ordinary game neither reads nor saves the scores file.
 - The r key only switches games on the opening rules screen.
 - Rush hour's first five lists are the shop's ordinary ones, with the same labels. A seed gives the same lists and labels however they're played.

@@ -39,6 +39,8 @@ pub type Game {
   pub readonly standings: Standings? = none,
   // Whether the player has brought the rules back, so that they cover the phase's own screen.
   pub readonly is_reading: Bool = false,
+  // Whether the last key was a q that would have thrown a run away.
+  pub readonly is_asking_to_quit: Bool = false,
   pause_left: Duration = 0s,
 }
   // There's one outcome for each list, and the receipt on the screen is the one that was scored.
@@ -125,6 +127,28 @@ spec fn is_same_but_for_rules(game: Game, earlier: Game) -> Bool {
     } else {
       identical(game.phase, earlier.phase)
     }
+}
+
+// Returns whether the game may end at once. In the middle of a run, it asks the player instead.
+pub fn Game.request_quit(edit self) -> Bool {
+  proved require @phase is not :shopping(_)
+  claim identical(self, Game { ..old self, is_asking_to_quit: @is_asking_to_quit })
+  claim @is_asking_to_quit
+    == (@pause_left <= 0s and @phase is :receipt(_) and @race is some(race) and race.left > 0s)
+  claim result == (@pause_left <= 0s and not @is_asking_to_quit)
+
+  // Nobody loses a run that has begun, and still has time, without being asked.
+  claim if result and @race is some(race) { race.laps.is_empty() or race.left <= 0s }
+
+  is_mid_run = @race is not none and @phase is :receipt(_) and not @is_over()
+  @is_asking_to_quit = is_mid_run and not @is_paused()
+  not is_mid_run and not @is_paused()
+}
+
+pub fn Game.withdraw_question(edit self) {
+  claim identical(self, Game { ..old self, is_asking_to_quit: false })
+
+  @is_asking_to_quit = false
 }
 
 // Whether the last list has been rung up, or has run out of time.

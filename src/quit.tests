@@ -82,3 +82,15 @@ test "a run under way ends only by y at the question, which changes nothing else
     }
   }
 }
+
+test "a paste doesn't answer the question, and nor does a key in a window that's too small" {
+  var play = Play.rush(42)
+  _ = play.press("c 2d e\r")
+  _ = play.wait(1s)
+  asking = play.press(each("q", "?q"))
+  expect key_line(asking) == question and play.press("\x1b[200~y\x1b[201~") == asking
+  play.session.resize((79, 22))
+  _ = play.press("y")
+  play.session.resize((80, 22))
+  expect play.screen() == asking and not play.session.has_quit()
+}

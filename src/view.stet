@@ -110,10 +110,19 @@ fn rules(state: Game) {
   }
 }
 
-// A player may quit from the last receipt, or from the rules over it, and never see the results.
 fn bottom_row(state: Game) {
+  if state.is_asking_to_quit {
+    return ui.label(
+      "Quit? This run won't be saved. Press y to quit, or any other key to stay.",
+      bad,
+    )
+  }
+
   ui.row(gap: 3, () => {
     ui.label(key_help(state), style: muted)
+
+    // A player may quit from the last receipt, or from the rules over it, and never see the
+    // results.
     if state.phase is :receipt(_) and state.standings?.problem is not none {
       ui.label("This run wasn't saved. The results say why.", bad)
     }
@@ -137,11 +146,16 @@ fn key_help(state: Game) -> Str {
 
 fn handle_keys(edit state: Game) {
   ui.intercept_keys(event => {
+    // Any key takes the question away, and all but y then act as usual.
+    was_asking = state.is_asking_to_quit
+    if event is :key(_, _) { state.withdraw_question() }
     match event {
+      :key(:char('y'), :plain) if was_asking => ui.quit()
       :key(:enter, _) => state.confirm()
       :key(:char('?'), :plain) => state.toggle_rules()
       :key(:escape, _) if state.is_reading => state.toggle_rules()
       :key(:char(char), :plain) if state.phase is :shopping(_) => state.edit_basket(:add(char))
+      :key(:char('q'), :plain) => if state.request_quit() { ui.quit() }
       :key(:char('r'), :plain) => state.switch_mode()
       // Some terminals send Backspace as Ctrl-H.
       :key(:backspace, _) | :key(:char('h'), :ctrl) => state.edit_basket(:delete)
@@ -151,6 +165,4 @@ fn handle_keys(edit state: Game) {
 
     true
   })
-
-  if ui.is_pressed(:char('q')) and not state.is_paused() { ui.quit() }
 }
