@@ -124,6 +124,21 @@ test "Esc and ? put the rules away without starting a pause" {
   expect play.press("{each("?", escape)}\r").contains("Enter ring it up")
 }
 
+test "holding down ? for three seconds doesn't stop a pause from running out" {
+  (is_timed_out, key) = (each(false, true), each("\r", "q"))
+  var play = Play.new(42, if is_timed_out { 1s } else { 8s })
+  _ = play.press("\r")
+  receipt = if is_timed_out { play.wait(6s) } else { play.press("c 2d e\r") }
+  expect receipt.contains("Enter go on")
+  for _ in 0..90 {
+    _ = play.press("?")
+    _ = play.wait(1s / 30)
+  }
+
+  next = play.press(key)
+  expect if key == "q" { play.session.has_quit() } else { next.contains("List 2 of 5") }
+}
+
 test "q over the rules waits for the pause, and then quits" {
   var play = arrive(each(Arrival.all), 0s)
   rules = play.press("?")
