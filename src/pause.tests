@@ -139,6 +139,40 @@ test "holding down ? for three seconds doesn't stop a pause from running out" {
   expect if key == "q" { play.session.has_quit() } else { next.contains("List 2 of 5") }
 }
 
+type Gap = Int where 0 <= it <= 120
+type WayBack = question_mark | esc | enter
+
+// The rules come up after `before` ms, and are put away after `reading` more.
+data Peek { before: Gap, reading: Gap, way_back: WayBack }
+
+test "however the rules come and go, a pause ends on time, or half a second after their Enter" (
+  arrival: Arrival,
+  lag: Lag,
+  peeks: [Peek; 4],
+) {
+  var play = arrive(arrival, 1ms * lag), now = 0s
+  var end = if arrival is :timed_out { 1500ms } else { 500ms }
+  screen = play.screen()
+  for peek in peeks {
+    if now + 1ms * (peek.before + peek.reading) >= end { break }
+    _ = play.wait(1ms * peek.before)
+    _ = play.press("?")
+    _ = play.wait(1ms * peek.reading)
+    now += 1ms * (peek.before + peek.reading)
+    if peek.way_back is :enter { end = max(end, now + 500ms) }
+    expect screen == play.press(match peek.way_back {
+      :question_mark => "?"
+      :esc => escape
+      :enter => "\r"
+    })
+  }
+
+  _ = play.wait(end - now - 1ms)
+  expect play.press("\rq") == screen and not play.session.has_quit()
+  _ = play.wait(1ms)
+  expect play.press("\r").contains("Enter ring it up")
+}
+
 test "q over the rules waits for the pause, and then quits" {
   var play = arrive(each(Arrival.all), 0s)
   rules = play.press("?")
