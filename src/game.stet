@@ -3,6 +3,7 @@
 import random
 import ./best_runs { Standings }
 import ./dealer
+import ./pause { Pause }
 import ./round { Outcome, Refusal, Round, can_buy, is_same_but_for_cover, settles }
 import ./rush { Race, is_lap_for }
 import ./shop { Need, Prices }
@@ -41,7 +42,7 @@ pub type Game {
   pub readonly is_reading: Bool = false,
   // Whether the last key was a q that would have thrown a run away.
   pub readonly is_asking_to_quit: Bool = false,
-  pause_left: Duration = 0s,
+  pub readonly pause: Pause = Pause.new(),
 }
   // There's one outcome for each list, and the receipt on the screen is the one that was scored.
   claim match @phase {
@@ -81,7 +82,7 @@ pub type Game {
   claim if @phase is :shopping(current) { (current.covered is not none) == @is_reading }
 
   // The opening rules and the shopping screen have no pause.
-  claim if @phase is :welcome | :shopping(_) { @pause_left <= 0s }
+  claim if @phase is :welcome | :shopping(_) { @pause.left <= 0s }
 
   // Until the next game, nothing takes back or changes an outcome.
   claim every method {
@@ -104,7 +105,7 @@ pub fn Game.switch_mode(edit self) {
 // Brings the rules back, or puts them away.
 pub fn Game.toggle_rules(edit self) {
   claim @is_reading == (old @phase is not :welcome and not old @is_reading)
-  claim is_same_but_for_rules(self, old self) and @pause_left == old @pause_left
+  claim is_same_but_for_rules(self, old self) and @pause == old @pause
 
   if @phase is :welcome { return }
   @is_reading = not @is_reading
@@ -120,7 +121,7 @@ spec fn is_same_but_for_rules(game: Game, earlier: Game) -> Bool {
     ..earlier,
     phase: game.phase,
     is_reading: game.is_reading,
-    pause_left: game.pause_left,
+    pause: game.pause,
   })
     and if earlier.phase is :shopping(before) {
       game.phase is :shopping(after) and is_same_but_for_cover(after, before)
@@ -134,8 +135,8 @@ pub fn Game.request_quit(edit self) -> Bool {
   proved require @phase is not :shopping(_)
   claim identical(self, Game { ..old self, is_asking_to_quit: @is_asking_to_quit })
   claim @is_asking_to_quit
-    == (@pause_left <= 0s and @phase is :receipt(_) and @race is some(race) and race.left > 0s)
-  claim result == (@pause_left <= 0s and not @is_asking_to_quit)
+    == (@pause.left <= 0s and @phase is :receipt(_) and @race is some(race) and race.left > 0s)
+  claim result == (@pause.left <= 0s and not @is_asking_to_quit)
 
   // Nobody loses a run that has begun, and still has time, without being asked.
   claim if result and @race is some(race) { race.laps.is_empty() or race.left <= 0s }
@@ -206,7 +207,16 @@ pub fn Game.baskets(self) -> Size { @outcomes.count(outcome => outcome.paid is n
 pub fn Game.stars(self) -> Size { @outcomes.count(outcome => outcome.has_star()) }
 
 // Whether a receipt or the results have only just appeared, so that no key may leave them.
-pub fn Game.is_paused(self) -> Bool { @pause_left > 0s }
+pub fn Game.is_paused(self) -> Bool { @pause.is_on() }
+
+// A pause is timed apart from the list, since it may start at any moment between two beats.
+pub fn Game.pass_pause(edit self, time: Duration) {
+  require time >= 0s
+  claim identical(self, Game { ..old self, pause: @pause })
+  claim if old @pause.left > 0s { @pause.left == old @pause.left - time }
+
+  @pause.pass_time(time)
+}
 
 pub fn Game.pass_time(edit self, time: Duration) {
   claim if old @phase is :shopping(before) {
@@ -226,13 +236,15 @@ pub fn Game.pass_time(edit self, time: Duration) {
     @outcomes == old @outcomes and @race == old @race and identical(@phase, old @phase)
   }
 
-  claim if old @phase is :shopping(_) and @phase is :receipt(_) { @pause_left == 1500ms }
-  claim if old @pause_left > 0s { @pause_left == old @pause_left - time }
+  claim if old @phase is :shopping(_) and @phase is :receipt(_) {
+    @pause.left == 1500ms
+  } else {
+    @pause == old @pause
+  }
 
   // Only a time-out's receipt takes the rules' place.
   claim @is_reading == (old @is_reading and @outcomes.size == old @outcomes.size)
 
-  if @is_paused() { @pause_left -= time }
   if edit @phase is :shopping(current) {
     current.pass_time(time)
     if current.time_left() <= 0s {
@@ -242,7 +254,7 @@ pub fn Game.pass_time(edit self, time: Duration) {
 }
 
 pub fn Game.edit_basket(edit self, change: Edit) {
-  claim @outcomes == old @outcomes and @race == old @race and @pause_left == old @pause_left
+  claim @outcomes == old @outcomes and @race == old @race and @pause == old @pause
   claim if old @phase is :shopping(before) and not is_blind(before) {
     @phase is :shopping(after)
       and not @is_reading
@@ -303,11 +315,11 @@ pub fn Game.confirm(edit self) {
   // Unless it puts the rules away, an Enter during a pause is dropped. Any other that brings up a
   // receipt or the results starts a pause.
   claim if old @is_reading {
-    if @phase is :receipt(_) | :finished { @pause_left == max(old @pause_left, 500ms) }
-  } else if old @pause_left > 0s {
+    if @phase is :receipt(_) | :finished { @pause.left == max(old @pause.left, 500ms) }
+  } else if old @pause.left > 0s {
     identical(self, old self)
   } else if @phase is :receipt(_) | :finished {
-    @pause_left == 500ms
+    @pause.left == 500ms
   }
 
   claim if old @is_reading {
@@ -321,7 +333,7 @@ pub fn Game.confirm(edit self) {
         and identical(@phase, old @phase)
         and @refusal is not none
     }
-  } else if old @pause_left <= 0s {
+  } else if old @pause.left <= 0s {
     @outcomes == (if old @phase is :finished { [] } else { old @outcomes })
       and (@race is none) == (old @race is none)
       and (old @phase is :finished or @race == old @race)
@@ -330,7 +342,7 @@ pub fn Game.confirm(edit self) {
 
   if @is_reading {
     @toggle_rules()
-    if @phase is not :shopping(_) { @pause_left = max(@pause_left, pause_after_enter) }
+    if @phase is not :shopping(_) { @pause.start(pause_after_enter) }
     return
   }
 
@@ -348,7 +360,7 @@ pub fn Game.confirm(edit self) {
     :receipt(_) if not @is_over() => @start_round()
     :receipt(_) => {
       @phase = :finished
-      @pause_left = pause_after_enter
+      @pause.start(pause_after_enter)
     }
     :finished => {
       race = @race.map(_ => Race.new())
@@ -371,7 +383,7 @@ fn Game.start_round(edit self) {
   @standings = none
 }
 
-fn Game.finish_round(edit self, take outcome: Outcome, shopped: Duration, pause: Duration) {
+fn Game.finish_round(edit self, take outcome: Outcome, shopped: Duration, pause_length: Duration) {
   proved require @phase is :shopping(_)
 
   @refusal = none
@@ -379,5 +391,5 @@ fn Game.finish_round(edit self, take outcome: Outcome, shopped: Duration, pause:
   @outcomes.push(outcome)
   @phase = :receipt(outcome)
   @is_reading = false
-  @pause_left = pause
+  @pause.start(pause_length)
 }

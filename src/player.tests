@@ -53,7 +53,7 @@ pub fn Play.wait(edit self, time: Duration) -> Text {
 // Presses Enter once a new receipt or the results will take it. The half second isn't drawn, which
 // keeps long games quick.
 pub fn Play.go_on(edit self) -> Text {
-  @state.pass_time(500ms)
+  @state.pass_pause(500ms)
   @press("\r")
 }
 

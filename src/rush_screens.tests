@@ -178,7 +178,7 @@ test "every screen of a very long run fits" {
   for _ in 0..200 {
     for char in best_text(current_round(play.state)).chars { play.state.edit_basket(:add(char)) }
     play.state.confirm()
-    play.state.pass_time(500ms)
+    play.state.pass_pause(500ms)
     play.state.confirm()
   }
 

@@ -32,20 +32,33 @@ pub fn show(edit state: Game) {
   })
 }
 
+// No key restarts the clock. Each pause has a timer of its own, or its first beat would come early
+// and cut it short.
+fn keep_time(edit state: Game) {
+  if state.is_paused() and is_beat("pause {state.pause.number}") { state.pass_pause(beat) }
+  if is_beat("play") { state.pass_time(beat) }
+}
+
 // A beat that was held up doesn't count, and missed ones aren't made up. It's handled before the
 // keys that were typed meanwhile, so it could charge them at labels that had never been drawn.
-fn keep_time(edit state: Game) {
+fn is_beat(timer: Str) -> Bool {
   now = ui.elapsed()
+  var is_on_time = false
+  ui.with_state(
+    "clock",
+    timer,
+    now,
+    try_decode<Duration>,
+    encode_to<Duration>,
+    (edit last_beat) => {
+      if ui.every("beat", beat) {
+        is_on_time = now - last_beat <= longest_gap
+        last_beat = now
+      }
+    },
+  )
 
-  // A pause starts a new timer, or its first beat would come early and cut it short. So does
-  // the Enter that puts the rules away, which may lengthen a pause that was running behind them.
-  name = if state.is_paused() and not state.is_reading { "pause" } else { "play" }
-  ui.with_state("clock", name, now, try_decode<Duration>, encode_to<Duration>, (edit last_beat) => {
-    if ui.every("beat", beat) {
-      if now - last_beat <= longest_gap { state.pass_time(beat) }
-      last_beat = now
-    }
-  })
+  is_on_time
 }
 
 fn page(state: Game, rows: Size) {
