@@ -188,3 +188,38 @@ test "the rules and the shopping screen have no pause" {
   _ = play.wait(500ms)
   expect play.press("\r\r").contains("You still need")
 }
+
+// Types the basket at a slow pace, and brings up the rules.
+fn reading_over(basket: Str) -> Play {
+  var play = Play.new(42, 600s)
+  _ = play.press("\r{basket}?")
+  play
+}
+
+test "a doubled Enter or Esc over the rules only brings back the shelves" {
+  key = each("\r", escape)
+  var play = reading_over("c f")
+  _ = play.press(key)
+  _ = play.wait(100ms)
+  shelves = play.press(key)
+  expect shelves.contains("│ c f ") and shelves.contains("Prices held")
+
+  _ = play.wait(1s)
+  next = play.press(key)
+  expect if key == escape {
+    next.contains("Your first character holds the prices.")
+  } else {
+    reader.receipts(next).0.total == 1040 and next.contains(": 68 points")
+  }
+}
+
+test "typing after the rules lets the next Enter through at once" {
+  var play = reading_over("c 2d")
+  for key in ["\r", " ", "e"] {
+    _ = play.press(key)
+    _ = play.wait(100ms)
+  }
+
+  receipt = play.press("\r")
+  expect reader.receipts(receipt).0.total == 900 and receipt.contains("Score 100   ★ 1")
+}
