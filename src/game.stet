@@ -309,6 +309,9 @@ spec fn edited(keys: [Char], change: Edit) -> [Char] {
 
 // Puts the rules away, rings up the basket, or goes on to the next screen.
 pub fn Game.confirm(edit self) {
+  // After an Enter has put the rules away, the next one is dropped, whatever was behind them.
+  claim if old @is_reading { @is_paused() }
+
   // Whatever an Enter does, the one right after it can't leave a receipt or the results.
   claim not @is_reading and if @phase is :receipt(_) | :finished { @is_paused() }
 

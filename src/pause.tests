@@ -1,5 +1,5 @@
 // Enter and q do nothing for a moment after a receipt or the results appear.
-import ./player { Play, best_text, current_round, escape }
+import ./player { Play, backspace, best_text, current_round, escape }
 import ./reader
 
 test "a doubled Enter and a stray q leave the receipt on the screen" {
@@ -222,4 +222,78 @@ test "typing after the rules lets the next Enter through at once" {
 
   receipt = play.press("\r")
   expect reader.receipts(receipt).0.total == 900 and receipt.contains("Score 100   ★ 1")
+}
+
+type Wait = Int where 0 <= it <= 300
+type Key = enter | esc | rules | mints | erase | ctrl_u
+
+table Key.bytes(self) -> Str {
+  :enter  => "\r"
+  :esc    => escape
+  :rules  => "?"
+  :mints  => "g"
+  :erase  => backspace
+  :ctrl_u => "\x15"
+}
+
+// After `ms`, the player presses the key, and perhaps ? just before it.
+data Stroke { ms: Wait, reads: Bool, key: Key }
+
+test "the key that brought back the shelves does nothing for half a second, or until an edit" (
+  strokes: [Stroke; 8],
+) {
+  var play = reading_over("c f"), basket = "c f", is_reading = true, now = 0s
+  var enter_works_at = 0s, esc_works_at = 0s
+  for stroke in strokes {
+    before = play.wait(1ms * stroke.ms)
+    now += 1ms * stroke.ms
+    if stroke.reads and not is_reading { _ = play.press("?") }
+    is_reading = is_reading or stroke.reads
+    screen = play.press(stroke.key.bytes())
+    match stroke.key {
+      :enter if is_reading => enter_works_at = now + 500ms
+      :esc if is_reading => esc_works_at = now + 500ms
+      :enter if now < enter_works_at => expect screen == before
+      :esc if now < esc_works_at => expect screen == before
+      :enter if basket.starts_with("c f") => {
+        expect screen.contains("Enter go on")
+        return
+      }
+      :enter => expect screen.contains("You still need")
+      :rules => {}
+      :mints => basket.add("g")
+      :erase => _ = basket.pop()
+      :esc | :ctrl_u => basket.clear()
+    }
+
+    is_edit =
+      stroke.key is :mints | :erase | :ctrl_u or (stroke.key is :esc and now >= esc_works_at)
+    if is_edit { (enter_works_at, esc_works_at) = (now, now) }
+    is_reading = stroke.key is :rules and not is_reading
+    expect screen.contains("╭ Basket") == not is_reading
+
+    // No key gains or loses any of the list's time.
+    current = current_round(play.state)
+    expect current.typed() == basket and current.elapsed == 100ms * (now.ms() / 100)
+  }
+}
+
+test "the half second over the shelves is exact, and a hold-up doesn't use it up" (
+  lag: Lag,
+  is_esc: Bool,
+  is_held_up: Bool,
+) {
+  key = if is_esc { escape } else { "\r" }
+  var play = reading_over("c f")
+  _ = play.wait(1ms * lag)
+  _ = play.press(key)
+  if is_held_up {
+    play.session.send_keys(key)
+    play.session.advance(2s)
+  }
+
+  _ = play.wait(499ms)
+  expect play.press(key).contains("│ c f ")
+  _ = play.wait(1ms)
+  expect not play.press(key).contains("│ c f ")
 }
