@@ -20,6 +20,7 @@ None.
 14. A second spent on the rules while I'm shopping costs just what any other second of shopping does.
 15. Typing over the rules never gives me a basket with its beginning missing.
 16. Pressing q never loses me a run without warning.
+17. One doubled Enter or Esc over the rules never rings up or empties my basket.
 
 ## Other rules
 - The first list is always fourteen eggs and two kilos of rice. The first three lists have two products, and later ones have three.
@@ -35,8 +36,9 @@ None.
 - The running total isn't shown, since working it out is the game.
 - Lost points are rounded up, so a cent over scores 99. Half as much again as the cheapest scores 0.
 - When time runs out, a number at the very end that's still waiting for its letter is left out, though Enter refuses one. A basket that then fills the list is rung up at its held prices, with no star, and the receipt says if a number was left out. One that doesn't scores 0. So does one with any other mistake, such as a number over 99, and the receipt names it.
-- For half a second after a receipt or the results appear, Enter and q do nothing. After a time-out the pause is a second and a half. An ignored key is dropped, and doesn't lengthen the pause. Ctrl-C always quits at once. The opening rules and the shopping screen have no pause.
+- For half a second after a receipt or the results appear, Enter and q do nothing. After a time-out the pause is a second and a half. An ignored key is dropped, and doesn't lengthen the pause. Ctrl-C always quits at once. The opening rules and a new list have no pause.
 - A pause runs on behind the rules, where it stops q but not ?, Esc or Enter. An Enter that puts the rules away from a receipt or the results leaves at least half a second of pause, for rule 8. Esc and ? add none, however often they're pressed.
+- Enter and Esc each have their own half second after they bring back the shelves, and the other key acts as usual. ? neither ends that time nor lengthens it. If ? brings the rules up again meanwhile, the key still puts them away, and starts its half second afresh. An Esc that empties the basket counts as deleting.
 - While I'm shopping, typing or deleting over the rules puts them away and edits the basket, unless they hide new labels from an empty one. Ctrl-U counts as deleting, and q as typing. Over a receipt or the results, only ?, Esc, Enter, q and Ctrl-C do anything.
 - The rules that ? brings back leave out the score to beat, and the warning that runs won't be saved. Once the ordinary game's first list is over, they say that the eggs and rice are list 1, and not that I need them.
 - A receipt ends with what's spare of the list's products. If there's none, it says so, and names any mints.

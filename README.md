@@ -17,6 +17,7 @@ A shopping arithmetic race for the terminal. Type the cheapest basket that fills
 - The ordinary game has five lists, and each lasts for six sets of labels. The cheapest basket scores 100, and each 1% over it costs 2 points. Ring up 80 points or more before the labels change again for a ★.
 - If time runs out, what you've typed is rung up if it fills the list, without any number at the end that has no letter yet.
 - Enter and q do nothing for half a second after a receipt or the results appear, or for a second and a half if time ran out. An Enter that puts the rules away from those screens starts the half second too.
+- For half a second after Enter or Esc brings back the shelves, that same key does nothing there, so a doubled one can't ring up or empty your basket. Typing or deleting ends that time at once, and the clock and the labels run on.
 
 ## Rush hour
 Press r on the opening rules screen, or start with `--rush`, to race on one clock. Baskets are charged and scored as usual.

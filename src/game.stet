@@ -19,8 +19,8 @@ const first_list: List<Need> = [
   Need { product: :rice, amount: 2000 },
 ]
 
-// A doubled Enter mustn't dismiss the receipt or the results that its first press brought up.
-const pause_after_enter = 500ms
+// A doubled Enter or Esc mustn't act on the screen that its first press brought up.
+const pause_after_key = 500ms
 
 // A player who is cut off may still be typing, which mustn't dismiss the receipt or end the game.
 const pause_after_time_out = 1500ms
@@ -42,7 +42,10 @@ pub type Game {
   pub readonly is_reading: Bool = false,
   // Whether the last key was a q that would have thrown a run away.
   pub readonly is_asking_to_quit: Bool = false,
+  // Unless the rules are up, Enter does nothing during this. Nor does q quit.
   pub readonly pause: Pause = Pause.new(),
+  // The same for Esc, after it has brought back the shelves.
+  pub readonly esc_pause: Pause = Pause.new(),
 }
   // There's one outcome for each list, and the receipt on the screen is the one that was scored.
   claim match @phase {
@@ -81,8 +84,10 @@ pub type Game {
   claim if @phase is :welcome { not @is_reading }
   claim if @phase is :shopping(current) { (current.covered is not none) == @is_reading }
 
-  // The opening rules and the shopping screen have no pause.
-  claim if @phase is :welcome | :shopping(_) { @pause.left <= 0s }
+  // The opening rules have no pause, and no shopper is kept waiting for over half a second.
+  claim if @phase is :welcome { @pause.left <= 0s }
+  claim if @phase is :shopping(_) { @pause.left <= 500ms }
+  claim @esc_pause.left <= 500ms
 
   // Until the next game, nothing takes back or changes an outcome.
   claim every method {
@@ -105,7 +110,8 @@ pub fn Game.switch_mode(edit self) {
 // Brings the rules back, or puts them away.
 pub fn Game.toggle_rules(edit self) {
   claim @is_reading == (old @phase is not :welcome and not old @is_reading)
-  claim is_same_but_for_rules(self, old self) and @pause == old @pause
+  claim is_same_but_for_rules(self, old self)
+  claim @pause == old @pause and @esc_pause == old @esc_pause
 
   if @phase is :welcome { return }
   @is_reading = not @is_reading
@@ -114,7 +120,7 @@ pub fn Game.toggle_rules(edit self) {
   }
 }
 
-// Whether nothing differs but the pause, and whether the rules are up. So the basket, the labels,
+// Whether nothing differs but the pauses, and whether the rules are up. So the basket, the labels,
 // the clocks, the score and what's waiting to be saved are all the same.
 spec fn is_same_but_for_rules(game: Game, earlier: Game) -> Bool {
   identical(game, Game {
@@ -122,6 +128,7 @@ spec fn is_same_but_for_rules(game: Game, earlier: Game) -> Bool {
     phase: game.phase,
     is_reading: game.is_reading,
     pause: game.pause,
+    esc_pause: game.esc_pause,
   })
     and if earlier.phase is :shopping(before) {
       game.phase is :shopping(after) and is_same_but_for_cover(after, before)
@@ -206,7 +213,7 @@ pub fn Game.baskets(self) -> Size { @outcomes.count(outcome => outcome.paid is n
 
 pub fn Game.stars(self) -> Size { @outcomes.count(outcome => outcome.has_star()) }
 
-// Whether a receipt or the results have only just appeared, so that no key may leave them.
+// Whether the screen has only just appeared, so that neither Enter nor q may leave it.
 pub fn Game.is_paused(self) -> Bool { @pause.is_on() }
 
 // A pause is timed apart from the list, since it may start at any moment between two beats.
@@ -218,7 +225,16 @@ pub fn Game.pass_pause(edit self, time: Duration) {
   @pause.pass_time(time)
 }
 
+pub fn Game.pass_esc_pause(edit self, time: Duration) {
+  require time >= 0s
+  claim identical(self, Game { ..old self, esc_pause: @esc_pause })
+  claim if old @esc_pause.left > 0s { @esc_pause.left == old @esc_pause.left - time }
+
+  @esc_pause.pass_time(time)
+}
+
 pub fn Game.pass_time(edit self, time: Duration) {
+  claim @esc_pause == old @esc_pause
   claim if old @phase is :shopping(before) {
     if before.elapsed + time >= before.time_limit {
       has_scored(self, old @outcomes, before)
@@ -254,10 +270,12 @@ pub fn Game.pass_time(edit self, time: Duration) {
 }
 
 pub fn Game.edit_basket(edit self, change: Edit) {
-  claim @outcomes == old @outcomes and @race == old @race and @pause == old @pause
+  claim @outcomes == old @outcomes and @race == old @race
   claim if old @phase is :shopping(before) and not is_blind(before) {
     @phase is :shopping(after)
       and not @is_reading
+      and @pause.left <= 0s
+      and @esc_pause.left <= 0s
       and after.keys() == edited(before.keys(), change)
       and after.list == before.list
       and after.live == before.live
@@ -285,6 +303,8 @@ pub fn Game.edit_basket(edit self, change: Edit) {
 
   if @is_reading { @toggle_rules() }
   @refusal = none
+  @pause.end()
+  @esc_pause.end()
   if edit @phase is :shopping(current) {
     match change {
       :add(char) => current.type_char(char)
@@ -307,6 +327,27 @@ spec fn edited(keys: [Char], change: Edit) -> [Char] {
   }
 }
 
+// Puts the rules away, or empties the basket.
+pub fn Game.escape(edit self) {
+  claim not @is_reading and @outcomes == old @outcomes and @race == old @race
+  claim if old @is_reading {
+    is_same_but_for_rules(self, old self)
+      and @pause == old @pause
+      and if @phase is :shopping(_) { @esc_pause.left == 500ms } else { true }
+  } else if old @esc_pause.left <= 0s and old @phase is :shopping(_) {
+    @phase is :shopping(after) and after.draft is none
+  } else {
+    identical(self, old self)
+  }
+
+  if @is_reading {
+    @toggle_rules()
+    if @phase is :shopping(_) { @esc_pause.start(pause_after_key) }
+  } else if not @esc_pause.is_on() {
+    @edit_basket(:start_over)
+  }
+}
+
 // Puts the rules away, rings up the basket, or goes on to the next screen.
 pub fn Game.confirm(edit self) {
   // After an Enter has put the rules away, the next one is dropped, whatever was behind them.
@@ -318,7 +359,7 @@ pub fn Game.confirm(edit self) {
   // Unless it puts the rules away, an Enter during a pause is dropped. Any other that brings up a
   // receipt or the results starts a pause.
   claim if old @is_reading {
-    if @phase is :receipt(_) | :finished { @pause.left == max(old @pause.left, 500ms) }
+    @pause.left == max(old @pause.left, 500ms) and @esc_pause == old @esc_pause
   } else if old @pause.left > 0s {
     identical(self, old self)
   } else if @phase is :receipt(_) | :finished {
@@ -327,7 +368,7 @@ pub fn Game.confirm(edit self) {
 
   claim if old @is_reading {
     is_same_but_for_rules(self, old self)
-  } else if old @phase is :shopping(before) {
+  } else if old @pause.left <= 0s and old @phase is :shopping(before) {
     if can_buy(before.list, before.keys(), before.shown().prices) {
       has_scored(self, old @outcomes, before) and has_lapped(@race, old @race, before.elapsed)
     } else {
@@ -345,7 +386,7 @@ pub fn Game.confirm(edit self) {
 
   if @is_reading {
     @toggle_rules()
-    if @phase is not :shopping(_) { @pause.start(pause_after_enter) }
+    @pause.start(pause_after_key)
     return
   }
 
@@ -358,12 +399,12 @@ pub fn Game.confirm(edit self) {
         return
       }
 
-      @finish_round(outcome, current.elapsed, pause_after_enter)
+      @finish_round(outcome, current.elapsed, pause_after_key)
     }
     :receipt(_) if not @is_over() => @start_round()
     :receipt(_) => {
       @phase = :finished
-      @pause.start(pause_after_enter)
+      @pause.start(pause_after_key)
     }
     :finished => {
       race = @race.map(_ => Race.new())

@@ -23,3 +23,5 @@ pub fn Pause.pass_time(edit self, time: Duration) {
 
   if @is_on() { @left -= time }
 }
+
+pub fn Pause.end(edit self) { @left = 0s }

@@ -1,4 +1,5 @@
-// Enter and q do nothing for a moment after a receipt or the results appear.
+// Enter and q do nothing for a moment after a receipt or the results appear, and nor does the key
+// that has just brought back the shelves.
 import ./player { Play, backspace, best_text, current_round, escape }
 import ./reader
 
@@ -182,7 +183,7 @@ test "q over the rules waits for the pause, and then quits" {
   expect play.session.has_quit()
 }
 
-test "the rules and the shopping screen have no pause" {
+test "the opening rules and a new list have no pause" {
   var play = Play.new(42)
   expect play.press("\rc f\r").contains("Enter go on")
   _ = play.wait(500ms)

@@ -204,6 +204,9 @@ test "a player who keeps reading has the same time, labels, basket and score as 
     expect shelves.lines()[14..] == expected.lines()[14..]
     expect current_round(reading.state).elapsed == current_round(watching.state).elapsed
 
+    // The key that brought back the shelves would be ignored for now, as pause.tests checks.
+    if glance.action is :enter { reading.state.pass_pause(500ms) }
+    if glance.action is :start_over { reading.state.pass_esc_pause(500ms) }
     after = reading.act(glance.action)
     expected_after = watching.act(glance.action)
     if watching.state.phase is not :shopping(_) {

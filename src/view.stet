@@ -36,6 +36,10 @@ pub fn show(edit state: Game) {
 // and cut it short.
 fn keep_time(edit state: Game) {
   if state.is_paused() and is_beat("pause {state.pause.number}") { state.pass_pause(beat) }
+  if state.esc_pause.is_on() and is_beat("esc {state.esc_pause.number}") {
+    state.pass_esc_pause(beat)
+  }
+
   if is_beat("play") { state.pass_time(beat) }
 }
 
@@ -166,13 +170,13 @@ fn handle_keys(edit state: Game) {
       :key(:char('y'), :plain) if was_asking => ui.quit()
       :key(:enter, _) => state.confirm()
       :key(:char('?'), :plain) => state.toggle_rules()
-      :key(:escape, _) if state.is_reading => state.toggle_rules()
+      :key(:escape, _) => state.escape()
       :key(:char(char), :plain) if state.phase is :shopping(_) => state.edit_basket(:add(char))
       :key(:char('q'), :plain) => if state.request_quit() { ui.quit() }
       :key(:char('r'), :plain) => state.switch_mode()
       // Some terminals send Backspace as Ctrl-H.
       :key(:backspace, _) | :key(:char('h'), :ctrl) => state.edit_basket(:delete)
-      :key(:escape, _) | :key(:char('u'), :ctrl) => state.edit_basket(:start_over)
+      :key(:char('u'), :ctrl) => state.edit_basket(:start_over)
       else => return false
     }
 
