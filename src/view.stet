@@ -45,22 +45,15 @@ fn keep_time(edit state: Game) {
 
 // A beat that was held up doesn't count, and missed ones aren't made up. It's handled before the
 // keys that were typed meanwhile, so it could charge them at labels that had never been drawn.
-fn is_beat(timer: Str) -> Bool {
+fn is_beat(name: Str) -> Bool {
   now = ui.elapsed()
   var is_on_time = false
-  ui.with_state(
-    "clock",
-    timer,
-    now,
-    try_decode<Duration>,
-    encode_to<Duration>,
-    (edit last_beat) => {
-      if ui.every("beat", beat) {
-        is_on_time = now - last_beat <= longest_gap
-        last_beat = now
-      }
-    },
-  )
+  ui.with_state("clock", name, now, try_decode<Duration>, encode_to<Duration>, (edit last_beat) => {
+    if ui.every("beat", beat) {
+      is_on_time = now - last_beat <= longest_gap
+      last_beat = now
+    }
+  })
 
   is_on_time
 }

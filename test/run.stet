@@ -51,7 +51,7 @@ fn play(edit player: Player) {
   player.press("2", "Prices held")
   price = player.last_egg_price()
   player.press("?", "Esc or Enter go back")
-  player.press("\x1b", "Enter ring it up")
+  player.press("\x1b\x1b", "Enter ring it up")
   player.press("", "The labels have changed")
   player.press("c 2f\r\rq", "Enter go on")
   if not player.text().contains("eggs @{price}") { panic("{price} wasn't held: {player.text()}") }
@@ -89,6 +89,16 @@ fn play_rush(edit player: Player, rules: Str, results: Str) {
   player.insist("q", none)
 }
 
+// A doubled Enter leaves the basket open for its last pack, and q asks before it ends the run.
+fn quit_mid_run(edit player: Player) {
+  player.press("", "Enter start")
+  player.press("r\rc 2d?\r\r e\r", "Earned 60s")
+  player.insist("q", "This run won't be saved")
+  player.press("\t", "Enter go on")
+  player.press("?q", "This run won't be saved")
+  player.insist("y", none)
+}
+
 // Starts the program with this home folder, and expects `script` to play it to a clean end.
 fn with_game<E>(home: Setting, arguments: [Text], script: fn(edit Player) fails E) {
   program = settings.program("PROGRAM") else panic("PROGRAM isn't set")
@@ -114,6 +124,9 @@ fn main() {
   io.make_folders("home")
   with_game("home", [], play)
   if not io.list_names("home").is_empty() { panic("the ordinary game made a file") }
+
+  with_game("home", shop_42 + ["--seconds", "600"], quit_mid_run)
+  if not io.list_names("home").is_empty() { panic("a run that was quit made a file") }
 
   with_game("home", shop_42, (edit player) => play_rush(edit player, "Rush hour:", "← this run"))
   with_game("home", shop_42, (edit player) => play_rush(edit player, "Score to beat:", "│ 2. "))
