@@ -36,14 +36,14 @@ None.
 - The running total isn't shown, since working it out is the game.
 - Lost points are rounded up, so a cent over scores 99. Half as much again as the cheapest scores 0.
 - When time runs out, a number at the very end that's still waiting for its letter is left out, though Enter refuses one. A basket that then fills the list is rung up at its held prices, with no star, and the receipt says if a number was left out. One that doesn't scores 0. So does one with any other mistake, such as a number over 99, and the receipt names it.
-- For half a second after a receipt or the results appear, Enter and q do nothing. After a time-out the pause is a second and a half. An ignored key is dropped, and doesn't lengthen the pause. Ctrl-C always quits at once. The opening rules and a new list have no pause.
+- For half a second after a receipt or the results appear, Enter and q do nothing. After a time-out the pause is a second and a half. An ignored key is dropped, and doesn't lengthen the pause. Ctrl-C quits even during a pause. The opening rules and a new list have no pause.
 - A pause runs on behind the rules, where it stops q but not ?, Esc or Enter. An Enter that puts the rules away from a receipt or the results leaves at least half a second of pause, for rule 8. Esc and ? add none, however often they're pressed.
 - Enter and Esc each have their own half second after they bring back the shelves, and the other key acts as usual. ? neither ends that time nor lengthens it. If ? brings the rules up again meanwhile, the key still puts them away, and starts its half second afresh. An Esc that empties the basket counts as deleting.
 - While I'm shopping, typing or deleting over the rules puts them away and edits the basket, unless they hide new labels from an empty one. Ctrl-U counts as deleting, and q as typing. Over a receipt or the results, only ?, Esc, Enter, q and Ctrl-C do anything.
 - The rules that ? brings back leave out the score to beat, and the warning that runs won't be saved. Once the ordinary game's first list is over, they say that the eggs and rice are list 1, and not that I need them.
 - A receipt ends with what's spare of the list's products. If there's none, it says so, and names any mints.
 - A receipt that's too long for the window is drawn without its border and title, so that it keeps every row.
-- The clock, which also times those pauses, stops while the game is suspended, while a busy machine holds it up, and while its window is too small. In a window that's too small, the game's keys do nothing, even q, and Ctrl-C quits.
+- The clock, which also times those pauses, stops while the game is suspended, while a busy machine holds it up, and while its window is too small. A run whose clock was stopped is saved like any other. In a window that's too small, the game's keys do nothing, even q, and Ctrl-C quits.
 - Pasted text is ignored. Outside a pause, the q key quits from the opening rules, a receipt or the results, but asks first in the middle of a run, even one with no points. The question takes the place of the line of keys, and stays until the next key. Only a small y answers it.
 - Playing again moves on to the next shop number, in the same kind of game. The ordinary game neither reads nor saves the scores file.
 - The r key only switches games on the opening rules screen.
@@ -55,4 +55,4 @@ None.
 - The results show the table as it was when the run's last receipt appeared. They say so if the run scored 0 or didn't get in.
 - The last receipt, and the rules over it, say that the run wasn't saved whenever the results will name a problem with the file. The warning on the opening rules doesn't stop a save from being tried.
 - An empty scores file means no runs yet, as a missing one does. A missing folder isn't made, so the run isn't saved.
-- A save waits up to five seconds for another game's, and the screen and keys wait with it. A run that couldn't be saved isn't tried again, but the next run is.
+- A save waits up to five seconds for another game's, and the screen and keys wait with it. Ctrl-C quits at once, except that it waits for a save that's under way. A run that couldn't be saved isn't tried again, but the next run is.

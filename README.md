@@ -23,9 +23,10 @@ A shopping arithmetic race for the terminal. Type the cheapest basket that fills
 Press r on the opening rules screen, or start with `--rush`, to race on one clock. Baskets are charged and scored as usual.
 - You start with 90 seconds, which pass only while you shop. Lists keep coming, and have no deadline of their own.
 - The first list's target is 70 points, and each one after it is 2 higher, up to 100. A basket earns a second for each point over its target, or two with a ★. It loses a second for each point under, 30 at most.
+- Suspending the game, or making its window too small, stops the clock. Such a run is saved like any other.
 - The run ends when the clock is empty. If it runs out while you shop, what you've typed is rung up as at any time-out, and earns points but no time.
 - On any receipt but the run's last, or on the rules over it, q asks first. Then y quits and saves nothing, and any other key takes the question away and acts as usual. Ctrl-C never asks.
-- The five best runs are kept for each value of `--seconds`. More points rank higher, then more stars, then the earlier run. A run is saved when its last receipt appears, unless it scored 0.
+- The five best runs are kept for each value of `--seconds`. More points rank higher, then more stars, then the earlier run. A run is saved when its last receipt appears, unless it scored 0. Ctrl-C waits for a save that's under way, which can itself wait up to five seconds for another game's.
 - The tables are in `.beat-the-prices-scores` in your home folder, or in the file given by `--scores FILE`. Several games can share it. If it can't be read or saved, or holds anything else, it's left alone, the last receipt says that the run wasn't saved, and the results say why.
 - The opening rules warn that runs won't be saved if the file can't be read, holds something else or has no folder to go in. They only look, so they don't warn of a failure that only saving would reveal, such as a full disk or a folder that you can't write to.
 

@@ -151,6 +151,32 @@ test "y after q exits with 0, Ctrl-C after q doesn't ask, and neither saves" wit
   })
 }
 
+test "a run whose clock was stopped by a small window is saved like any other" with scenarios {
+  scenarios.run(program.main, autostart: false, () => {
+    game = open("--rush --scores best")
+    _ = press(game, "\rc f", "Prices held")
+    game.resize(80, 21)
+    wait(200s)
+    game.resize(80, 24)
+    _ = press(game, "", "Prices held")
+    wait(92s)
+    expect table_in(go_on(game, "Rush hour is over")) == ["1. 68 1 0 42 ← this run"]
+  })
+}
+
+test "Ctrl-C waits for a save that's under way" with scenarios {
+  scenarios.run(program.main, autostart: false, files: [("best", "")], () => {
+    game = open("--rush --scores best")
+    _ = press(game, "\rc f", "Prices held")
+    expect main_host().edit_disk((edit disk) => disk.stall("best"))
+    wait(91s)
+    game.type_text("\x03")
+    expect game.wait_for_exit(1s) is none
+    _ = main_host().edit_disk((edit disk) => disk.stall(none))
+    expect game.wait_for_exit(1s) == 130 and (read_file("best") else "").contains(`"points":68`)
+  })
+}
+
 test "a run that ranks below five others doesn't get in, but does at another pace" with scenarios {
   scenarios.run(program.main, autostart: false, () => {
     main_host().run_function(
