@@ -334,8 +334,12 @@ pub fn Game.escape(edit self) {
     is_same_but_for_rules(self, old self)
       and @pause == old @pause
       and if @phase is :shopping(_) { @esc_pause.left == 500ms } else { true }
-  } else if old @esc_pause.left <= 0s and old @phase is :shopping(_) {
-    @phase is :shopping(after) and after.draft is none
+  } else if old @esc_pause.left <= 0s and old @phase is :shopping(before) {
+    @phase is :shopping(after)
+      and after.draft is none
+      and after.list == before.list
+      and after.live == before.live
+      and after.elapsed == before.elapsed
   } else {
     identical(self, old self)
   }
