@@ -70,3 +70,14 @@ test "a pace of no seconds is refused" {
   Env.arguments = ["--seconds", "0"]
   expect main() == 2
 }
+
+test "an option that's too large is refused, with its range" {
+  run_as_written()
+  (option, value, message) = each(
+    ("--seconds", "3601", "--seconds must be 1 to 3600"),
+    ("--seed", "4294967296", "--seed must be from 0 to 4294967295"),
+  )
+
+  Env.arguments = [option, value]
+  expect main() == 2 and Log.lines.any(line => line.contains(message))
+}

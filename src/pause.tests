@@ -214,6 +214,19 @@ test "a doubled Enter or Esc over the rules only brings back the shelves" {
   }
 }
 
+test "the key that didn't bring back the shelves acts at once" {
+  (first, second) = each(("\r", escape), (escape, "\r"))
+  var play = reading_over("c f")
+  _ = play.press(first)
+  _ = play.wait(100ms)
+  screen = play.press(second)
+  expect if second == escape {
+    current_round(play.state).draft is none and screen.contains("Your first character holds")
+  } else {
+    reader.receipts(screen).0.total == 1040 and screen.contains(": 68 points")
+  }
+}
+
 test "typing after the rules lets the next Enter through at once" {
   var play = reading_over("c 2d")
   for key in ["\r", " ", "e"] {

@@ -151,6 +151,39 @@ test "y after q exits with 0, Ctrl-C after q doesn't ask, and neither saves" wit
   })
 }
 
+test "q asks even in a run with no points, and a capital Y doesn't answer" with scenarios {
+  scenarios.run(program.main, autostart: false, () => {
+    game = open("--rush")
+    game.resize(80, 22)
+    _ = press(game, "\r9c 9f\r", ": 0 points")
+    wait(1s)
+    _ = press(game, "q", "Quit?")
+    expect not press(game, "Y", "Enter go on").contains("Quit?") and game.wait_for_exit(1s) is none
+    _ = press(game, "q", "Quit?")
+    game.type_text("\x03")
+    expect game.wait_for_exit(1s) == 130
+  })
+}
+
+test "the shop after the last is shop 0, and runs of 0 make no file" with scenarios {
+  scenarios.run(
+    program.main,
+    autostart: false,
+    settings: [home],
+    files: [("/home/ada/x", "")],
+    () => {
+      game = start_command("--rush --seed 4294967295", has_terminal: true)
+      _ = press(game, "", "Enter start")
+      game.resize(80, 22)
+      for shop in ["4294967295", "0"] {
+        expect results_of(game, "9c 9f").contains("0 points, 3 baskets and 0 stars in shop {shop} ")
+      }
+
+      expect read_file(home_file) is none
+    },
+  )
+}
+
 test "a run whose clock was stopped by a small window is saved like any other" with scenarios {
   scenarios.run(program.main, autostart: false, () => {
     game = open("--rush --scores best")
@@ -315,6 +348,34 @@ test "an empty or missing file gets no warning, and looking changes nothing" wit
     expect game.wait_for_exit(1s) == 0
     expect main_host().edit_disk((edit disk) => disk.changes_tried) == changes
     expect read_file("scores/new") is none and read_file("new") is none
+  })
+}
+
+test "the opening rules and the results both say if the file is a folder" with scenarios {
+  scenarios.run(program.main, autostart: false, files: [("dir/x", "")], () => {
+    game = open("--rush --scores dir")
+    expect top_row(screen(game)) == "Runs won't be saved: it's a folder (dir)"
+    game.resize(80, 22)
+    results = results_of(game, "c f")
+    for text in ["They can't be read.", "This run wasn't saved:", "it's a folder (dir)"] {
+      expect results.contains(text)
+    }
+  })
+}
+
+test "a run is saved through a link to a missing file, and the link stays" with scenarios {
+  scenarios.run(program.main, autostart: false, files: [("dir/x", "")], () => {
+    main_host()
+      .run_function(() => file_details.make_symlink("dir/new", "link") catch e { panic("{e}") })
+    game = open("--rush --scores link")
+    expect top_row(screen(game)) == ""
+    game.resize(80, 22)
+    play_run(game, "c f")
+    target =
+      main_host().run_function(() => file_details.link_target("link") catch e { panic("{e}") })
+    expect target.utf8() == "dir/new"
+    expect read_file("dir/new")
+      == `{"beat_the_prices_tables":[[8,{"runs":[{"points":68,"baskets":4,"stars":0,"shop":42}]}]]}`
   })
 }
 

@@ -296,3 +296,22 @@ test "the countdowns fit at the slowest pace" {
   play.state.pass_time(5h)
   expect play.screen().contains("Last prices end in 3600s")
 }
+
+test "a receipt is titled with its basket in the plainest shorthand" {
+  var play = Play.new(42, 600s)
+  receipt = play.press("\rC,2D+E\r")
+  expect receipt.contains("╭ Yours: c 2d e ─") and receipt.contains("Score 100   ★ 1")
+  expect reader.receipts(receipt).0.total == 900
+}
+
+test "one more pack of mints reaches the coupon, and makes the basket cheaper" {
+  (basket, coupon, total, score) = each(
+    ("c f 2g", "No coupon: $11.60 of $12.00 counts", 1160, "42   ★ 0"),
+    ("c f 3g", "Coupon: $12.20 of $12.00     -$3.00", 920, "95   ★ 1"),
+  )
+
+  var play = Play.new(42, 600s)
+  receipt = play.press("\r{basket}\r")
+  expect receipt.contains(coupon) and receipt.contains("Score {score}")
+  expect reader.receipts(receipt).0.total == total
+}
