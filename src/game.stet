@@ -3,7 +3,7 @@
 import random
 import ./best_runs { Standings }
 import ./dealer
-import ./pause { Pause }
+import ./pause { PausedKey, Pauses, has_run_for }
 import ./round { Outcome, Refusal, Round, can_buy, is_same_but_for_cover, settles }
 import ./rush { Race, is_lap_for }
 import ./shop { Need, Prices }
@@ -42,10 +42,9 @@ pub type Game {
   pub readonly is_reading: Bool = false,
   // Whether the last key was a q that would have thrown a run away.
   pub readonly is_asking_to_quit: Bool = false,
-  // Unless the rules are up, Enter does nothing during this. Nor does q quit.
-  pub readonly pause: Pause = Pause.new(),
-  // The same for Esc, after it has brought back the shelves.
-  pub readonly esc_pause: Pause = Pause.new(),
+  // Enter is paused once it has put the rules away, and when a receipt or the results appear. Esc
+  // is paused once it has brought back the shelves. A paused key can still put the rules away.
+  pub readonly pauses: Pauses = Pauses.new(),
 }
   // There's one outcome for each list, and the receipt on the screen is the one that was scored.
   claim match @phase {
@@ -85,9 +84,9 @@ pub type Game {
   claim if @phase is :shopping(current) { (current.covered is not none) == @is_reading }
 
   // The opening rules have no pause, and no shopper is kept waiting for over half a second.
-  claim if @phase is :welcome { @pause.left <= 0s }
-  claim if @phase is :shopping(_) { @pause.left <= 500ms }
-  claim @esc_pause.left <= 500ms
+  claim if @phase is :welcome { @pauses.enter.left <= 0s }
+  claim if @phase is :shopping(_) { @pauses.enter.left <= 500ms }
+  claim @pauses.esc.left <= 500ms
 
   // Until the next game, nothing takes back or changes an outcome.
   claim every method {
@@ -111,7 +110,7 @@ pub fn Game.switch_mode(edit self) {
 pub fn Game.toggle_rules(edit self) {
   claim @is_reading == (old @phase is not :welcome and not old @is_reading)
   claim is_same_but_for_rules(self, old self)
-  claim @pause == old @pause and @esc_pause == old @esc_pause
+  claim @pauses == old @pauses
 
   if @phase is :welcome { return }
   @is_reading = not @is_reading
@@ -127,8 +126,7 @@ spec fn is_same_but_for_rules(game: Game, earlier: Game) -> Bool {
     ..earlier,
     phase: game.phase,
     is_reading: game.is_reading,
-    pause: game.pause,
-    esc_pause: game.esc_pause,
+    pauses: game.pauses,
   })
     and if earlier.phase is :shopping(before) {
       game.phase is :shopping(after) and is_same_but_for_cover(after, before)
@@ -142,15 +140,18 @@ pub fn Game.request_quit(edit self) -> Bool {
   proved require @phase is not :shopping(_)
   claim identical(self, Game { ..old self, is_asking_to_quit: @is_asking_to_quit })
   claim @is_asking_to_quit
-    == (@pause.left <= 0s and @phase is :receipt(_) and @race is some(race) and race.left > 0s)
-  claim result == (@pause.left <= 0s and not @is_asking_to_quit)
+    == (@pauses.enter.left <= 0s
+      and @phase is :receipt(_)
+      and @race is some(race)
+      and race.left > 0s)
+  claim result == (@pauses.enter.left <= 0s and not @is_asking_to_quit)
 
   // Nobody loses a run that has begun, and still has time, without being asked.
   claim if result and @race is some(race) { race.laps.is_empty() or race.left <= 0s }
 
   is_mid_run = @race is not none and @phase is :receipt(_) and not @is_over()
-  @is_asking_to_quit = is_mid_run and not @is_paused()
-  not is_mid_run and not @is_paused()
+  @is_asking_to_quit = is_mid_run and not @is_paused(:enter)
+  not is_mid_run and not @is_paused(:enter)
 }
 
 pub fn Game.withdraw_question(edit self) {
@@ -213,28 +214,20 @@ pub fn Game.baskets(self) -> Size { @outcomes.count(outcome => outcome.paid is n
 
 pub fn Game.stars(self) -> Size { @outcomes.count(outcome => outcome.has_star()) }
 
-// Whether the screen has only just appeared, so that neither Enter nor q may leave it.
-pub fn Game.is_paused(self) -> Bool { @pause.is_on() }
+pub fn Game.is_paused(self, key: PausedKey) -> Bool { @pauses.of(key).is_on() }
 
-// A pause is timed apart from the list, since it may start at any moment between two beats.
-pub fn Game.pass_pause(edit self, time: Duration) {
+// Each pause is timed apart from the list and from the other, since it may start at any moment
+// between two beats.
+pub fn Game.pass_pause(edit self, key: PausedKey, time: Duration) {
   require time >= 0s
-  claim identical(self, Game { ..old self, pause: @pause })
-  claim if old @pause.left > 0s { @pause.left == old @pause.left - time }
+  claim identical(self, Game { ..old self, pauses: @pauses })
+  claim has_run_for(time, key, @pauses, old @pauses)
 
-  @pause.pass_time(time)
-}
-
-pub fn Game.pass_esc_pause(edit self, time: Duration) {
-  require time >= 0s
-  claim identical(self, Game { ..old self, esc_pause: @esc_pause })
-  claim if old @esc_pause.left > 0s { @esc_pause.left == old @esc_pause.left - time }
-
-  @esc_pause.pass_time(time)
+  @pauses.pass_time(key, time)
 }
 
 pub fn Game.pass_time(edit self, time: Duration) {
-  claim @esc_pause == old @esc_pause
+  claim @pauses.esc == old @pauses.esc
   claim if old @phase is :shopping(before) {
     if before.elapsed + time >= before.time_limit {
       has_scored(self, old @outcomes, before)
@@ -253,9 +246,9 @@ pub fn Game.pass_time(edit self, time: Duration) {
   }
 
   claim if old @phase is :shopping(_) and @phase is :receipt(_) {
-    @pause.left == 1500ms
+    @pauses.enter.left == 1500ms
   } else {
-    @pause == old @pause
+    @pauses.enter == old @pauses.enter
   }
 
   // Only a time-out's receipt takes the rules' place.
@@ -274,8 +267,8 @@ pub fn Game.edit_basket(edit self, change: Edit) {
   claim if old @phase is :shopping(before) and not is_blind(before) {
     @phase is :shopping(after)
       and not @is_reading
-      and @pause.left <= 0s
-      and @esc_pause.left <= 0s
+      and @pauses.enter.left <= 0s
+      and @pauses.esc.left <= 0s
       and after.keys() == edited(before.keys(), change)
       and after.list == before.list
       and after.live == before.live
@@ -303,8 +296,7 @@ pub fn Game.edit_basket(edit self, change: Edit) {
 
   if @is_reading { @toggle_rules() }
   @refusal = none
-  @pause.end()
-  @esc_pause.end()
+  @pauses.end_all()
   if edit @phase is :shopping(current) {
     match change {
       :add(char) => current.type_char(char)
@@ -332,9 +324,9 @@ pub fn Game.escape(edit self) {
   claim not @is_reading and @outcomes == old @outcomes and @race == old @race
   claim if old @is_reading {
     is_same_but_for_rules(self, old self)
-      and @pause == old @pause
-      and if @phase is :shopping(_) { @esc_pause.left == 500ms } else { true }
-  } else if old @esc_pause.left <= 0s and old @phase is :shopping(before) {
+      and @pauses.enter == old @pauses.enter
+      and if @phase is :shopping(_) { @pauses.esc.left == 500ms } else { true }
+  } else if old @pauses.esc.left <= 0s and old @phase is :shopping(before) {
     @phase is :shopping(after)
       and after.draft is none
       and after.list == before.list
@@ -346,8 +338,8 @@ pub fn Game.escape(edit self) {
 
   if @is_reading {
     @toggle_rules()
-    if @phase is :shopping(_) { @esc_pause.start(pause_after_key) }
-  } else if not @esc_pause.is_on() {
+    if @phase is :shopping(_) { @pauses.start(:esc, pause_after_key) }
+  } else if not @is_paused(:esc) {
     @edit_basket(:start_over)
   }
 }
@@ -355,24 +347,24 @@ pub fn Game.escape(edit self) {
 // Puts the rules away, rings up the basket, or goes on to the next screen.
 pub fn Game.confirm(edit self) {
   // After an Enter has put the rules away, the next one is dropped, whatever was behind them.
-  claim if old @is_reading { @is_paused() }
+  claim if old @is_reading { @is_paused(:enter) }
 
   // Whatever an Enter does, the one right after it can't leave a receipt or the results.
-  claim not @is_reading and if @phase is :receipt(_) | :finished { @is_paused() }
+  claim not @is_reading and if @phase is :receipt(_) | :finished { @is_paused(:enter) }
 
   // Unless it puts the rules away, an Enter during a pause is dropped. Any other that brings up a
   // receipt or the results starts a pause.
   claim if old @is_reading {
-    @pause.left == max(old @pause.left, 500ms) and @esc_pause == old @esc_pause
-  } else if old @pause.left > 0s {
+    @pauses.enter.left == max(old @pauses.enter.left, 500ms) and @pauses.esc == old @pauses.esc
+  } else if old @pauses.enter.left > 0s {
     identical(self, old self)
   } else if @phase is :receipt(_) | :finished {
-    @pause.left == 500ms
+    @pauses.enter.left == 500ms
   }
 
   claim if old @is_reading {
     is_same_but_for_rules(self, old self)
-  } else if old @pause.left <= 0s and old @phase is :shopping(before) {
+  } else if old @pauses.enter.left <= 0s and old @phase is :shopping(before) {
     if can_buy(before.list, before.keys(), before.shown().prices) {
       has_scored(self, old @outcomes, before) and has_lapped(@race, old @race, before.elapsed)
     } else {
@@ -381,7 +373,7 @@ pub fn Game.confirm(edit self) {
         and identical(@phase, old @phase)
         and @refusal is not none
     }
-  } else if old @pause.left <= 0s {
+  } else if old @pauses.enter.left <= 0s {
     @outcomes == (if old @phase is :finished { [] } else { old @outcomes })
       and (@race is none) == (old @race is none)
       and (old @phase is :finished or @race == old @race)
@@ -390,11 +382,11 @@ pub fn Game.confirm(edit self) {
 
   if @is_reading {
     @toggle_rules()
-    @pause.start(pause_after_key)
+    @pauses.start(:enter, pause_after_key)
     return
   }
 
-  if @is_paused() { return }
+  if @is_paused(:enter) { return }
   match @phase {
     :welcome => @start_round()
     :shopping(current) => {
@@ -408,7 +400,7 @@ pub fn Game.confirm(edit self) {
     :receipt(_) if not @is_over() => @start_round()
     :receipt(_) => {
       @phase = :finished
-      @pause.start(pause_after_key)
+      @pauses.start(:enter, pause_after_key)
     }
     :finished => {
       race = @race.map(_ => Race.new())
@@ -420,7 +412,7 @@ pub fn Game.confirm(edit self) {
 
 // Each list has its own generator, so a seed gives the same shop however quickly it's played.
 fn Game.start_round(edit self) {
-  proved require not @is_over() and not @is_paused() and not @is_reading
+  proved require not @is_over() and not @is_paused(:enter) and not @is_reading
 
   number = @outcomes.size
   var rng = random.stream(@seed, number)
@@ -439,5 +431,5 @@ fn Game.finish_round(edit self, take outcome: Outcome, shopped: Duration, pause_
   @outcomes.push(outcome)
   @phase = :receipt(outcome)
   @is_reading = false
-  @pause.start(pause_length)
+  @pauses.start(:enter, pause_length)
 }

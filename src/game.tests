@@ -1,4 +1,4 @@
-import ./player { best_text, current_round }
+import ./player { best_text, current_round, pass_pauses }
 
 const interval = 8s
 
@@ -18,7 +18,7 @@ fn Game.buy_cheapest(edit self) {
 }
 
 fn Game.go_on(edit self) {
-  @pass_pause(500ms)
+  pass_pauses(edit self, 500ms)
   @confirm()
 }
 
@@ -53,10 +53,10 @@ test "a refused basket can be mended" {
 test "an Enter that comes just too late doesn't dismiss the receipt" {
   var game = started(1)
   game.pass_time(6 * interval)
-  game.pass_pause(1s)
+  pass_pauses(edit game, 1s)
   game.confirm()
   expect game.phase is :receipt(outcome) and outcome.paid is none
-  game.pass_pause(1s)
+  pass_pauses(edit game, 1s)
   game.confirm()
   expect game.phase is :shopping(_) and game.outcomes.size == 1
 }

@@ -2,6 +2,7 @@
 import extra/term_ui as ui
 import ./cheapest
 import ./game { Game }
+import ./pause { PausedKey }
 import ./round { Round }
 import ./shorthand
 import ./view
@@ -18,6 +19,11 @@ pub fn current_round(playing: Game) -> Round {
 pub fn best_text(current: Round) -> Text {
   items = cheapest.cheapest_basket(current.list, current.shown().prices)
   shorthand.format(items else panic("the list can't be filled"))
+}
+
+// Winds on whichever pauses are running, and no other clock.
+pub fn pass_pauses(edit playing: Game, time: Duration) {
+  for key in PausedKey.all { playing.pass_pause(key, time) }
 }
 
 // A game in the smallest window. A Session runs the view with no terminal.
@@ -53,7 +59,7 @@ pub fn Play.wait(edit self, time: Duration) -> Text {
 // Presses Enter once a new receipt or the results will take it. The half second isn't drawn, which
 // keeps long games quick.
 pub fn Play.go_on(edit self) -> Text {
-  @state.pass_pause(500ms)
+  pass_pauses(edit @state, 500ms)
   @press("\r")
 }
 

@@ -67,7 +67,8 @@ test "a run under way ends only by y at the question, which changes nothing else
     if turn.waits { _ = (play.wait(500ms), twin.wait(500ms)) }
     for key in (if turn.starts_with_q { [Key.q] } else { List<Key>() }) + copy turn.keys[..] {
       is_run_at_stake = twin.state.phase is :receipt(_) and not twin.state.is_over()
-      is_q_heard = key is :q and twin.state.phase is not :shopping(_) and not twin.state.is_paused()
+      is_q_heard =
+        key is :q and twin.state.phase is not :shopping(_) and not twin.state.is_paused(:enter)
       screen = play.press(key.bytes())
       expect play.session.has_quit()
         == ((is_asked and key is :y) or (is_q_heard and not is_run_at_stake))

@@ -1,5 +1,5 @@
 // ? brings the rules back once a game has begun.
-import ./player { Play, backspace, best_text, current_round, escape }
+import ./player { Play, backspace, best_text, current_round, escape, pass_pauses }
 import ./reader
 
 // Returns the rows between the top row and the line of keys.
@@ -205,8 +205,7 @@ test "a player who keeps reading has the same time, labels, basket and score as 
     expect current_round(reading.state).elapsed == current_round(watching.state).elapsed
 
     // The key that brought back the shelves would be ignored for now, as pause.tests checks.
-    if glance.action is :enter { reading.state.pass_pause(500ms) }
-    if glance.action is :start_over { reading.state.pass_esc_pause(500ms) }
+    if glance.action is :enter | :start_over { pass_pauses(edit reading.state, 500ms) }
     after = reading.act(glance.action)
     expected_after = watching.act(glance.action)
     if watching.state.phase is not :shopping(_) {

@@ -1,6 +1,6 @@
 // Plays rush hour with the keys, and reads its screens.
 import ./best_runs { Run, Table }
-import ./player { Play, best_text, current_round }
+import ./player { Play, best_text, current_round, pass_pauses }
 import ./reader
 
 // Returns the row under the title, which has the target.
@@ -178,7 +178,7 @@ test "every screen of a very long run fits" {
   for _ in 0..200 {
     for char in best_text(current_round(play.state)).chars { play.state.edit_basket(:add(char)) }
     play.state.confirm()
-    play.state.pass_pause(500ms)
+    pass_pauses(edit play.state, 500ms)
     play.state.confirm()
   }
 

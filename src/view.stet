@@ -2,6 +2,7 @@
 import bytes { encode_to, try_decode }
 import extra/term_ui as ui
 import ./game { Game, list_sizes }
+import ./pause { PausedKey }
 import ./receipt_screen
 import ./rush_screens
 import ./shopping_screen
@@ -32,12 +33,14 @@ pub fn show(edit state: Game) {
   })
 }
 
-// No key restarts the clock. Each pause has a timer of its own, or its first beat would come early
-// and cut it short.
+// A timer starts when its name is first used. The clock's name never changes, so no key restarts
+// it. A pause's name has its number in it, so starting the pause afresh restarts its timer. Without
+// that, its first beat would come early and cut it short.
 fn keep_time(edit state: Game) {
-  if state.is_paused() and is_beat("pause {state.pause.number}") { state.pass_pause(beat) }
-  if state.esc_pause.is_on() and is_beat("esc {state.esc_pause.number}") {
-    state.pass_esc_pause(beat)
+  for key in PausedKey.all {
+    if state.is_paused(key) and is_beat("{key} pause {state.pauses.of(key).number}") {
+      state.pass_pause(key, beat)
+    }
   }
 
   if is_beat("play") { state.pass_time(beat) }
