@@ -39,7 +39,7 @@ pub type Game {
   // Rush hour's table of best runs, once it's been fetched for the rules or the results.
   pub readonly standings: Standings? = none,
   // Whether the player has brought the rules back, so that they cover the phase's own screen.
-  pub readonly is_reading: Bool = false,
+  pub readonly are_rules_up: Bool = false,
   // Whether the last key was a q that would have thrown a run away.
   pub readonly is_asking_to_quit: Bool = false,
   // Enter is paused once it has put the rules away, and when a receipt or the results appear. Esc
@@ -80,8 +80,8 @@ pub type Game {
   }
 
   // Nothing covers the opening rules, and a list knows just when its shelves are covered.
-  claim if @phase is :welcome { not @is_reading }
-  claim if @phase is :shopping(current) { (current.covered is not none) == @is_reading }
+  claim if @phase is :welcome { not @are_rules_up }
+  claim if @phase is :shopping(current) { (current.covered is not none) == @are_rules_up }
 
   // The opening rules have no pause, and no shopper is kept waiting for over half a second.
   claim if @phase is :welcome { @pauses.enter.left <= 0s }
@@ -108,14 +108,14 @@ pub fn Game.switch_mode(edit self) {
 
 // Brings the rules back, or puts them away.
 pub fn Game.toggle_rules(edit self) {
-  claim @is_reading == (old @phase is not :welcome and not old @is_reading)
+  claim @are_rules_up == (old @phase is not :welcome and not old @are_rules_up)
   claim is_same_but_for_rules(self, old self)
   claim @pauses == old @pauses
 
   if @phase is :welcome { return }
-  @is_reading = not @is_reading
+  @are_rules_up = not @are_rules_up
   if edit @phase is :shopping(current) {
-    if @is_reading { current.cover() } else { current.uncover() }
+    if @are_rules_up { current.cover() } else { current.uncover() }
   }
 }
 
@@ -125,7 +125,7 @@ spec fn is_same_but_for_rules(game: Game, earlier: Game) -> Bool {
   identical(game, Game {
     ..earlier,
     phase: game.phase,
-    is_reading: game.is_reading,
+    are_rules_up: game.are_rules_up,
     pauses: game.pauses,
   })
     and if earlier.phase is :shopping(before) {
@@ -252,7 +252,7 @@ pub fn Game.pass_time(edit self, time: Duration) {
   }
 
   // Only a time-out's receipt takes the rules' place.
-  claim @is_reading == (old @is_reading and @outcomes.size == old @outcomes.size)
+  claim @are_rules_up == (old @are_rules_up and @outcomes.size == old @outcomes.size)
 
   if edit @phase is :shopping(current) {
     current.pass_time(time)
@@ -266,7 +266,7 @@ pub fn Game.edit_basket(edit self, change: Edit) {
   claim @outcomes == old @outcomes and @race == old @race
   claim if old @phase is :shopping(before) and not is_blind(before) {
     @phase is :shopping(after)
-      and not @is_reading
+      and not @are_rules_up
       and @pauses.enter.left <= 0s
       and @pauses.esc.left <= 0s
       and after.keys() == edited(before.keys(), change)
@@ -294,7 +294,7 @@ pub fn Game.edit_basket(edit self, change: Edit) {
   can_edit = @phase is :shopping(current) and not current.has_unseen_labels()
   if not can_edit { return }
 
-  if @is_reading { @toggle_rules() }
+  if @are_rules_up { @toggle_rules() }
   @refusal = none
   @pauses.end_all()
   if edit @phase is :shopping(current) {
@@ -321,8 +321,8 @@ spec fn edited(keys: [Char], change: Edit) -> [Char] {
 
 // Puts the rules away, or empties the basket.
 pub fn Game.escape(edit self) {
-  claim not @is_reading and @outcomes == old @outcomes and @race == old @race
-  claim if old @is_reading {
+  claim not @are_rules_up and @outcomes == old @outcomes and @race == old @race
+  claim if old @are_rules_up {
     is_same_but_for_rules(self, old self)
       and @pauses.enter == old @pauses.enter
       and if @phase is :shopping(_) { @pauses.esc.left == 500ms } else { true }
@@ -336,7 +336,7 @@ pub fn Game.escape(edit self) {
     identical(self, old self)
   }
 
-  if @is_reading {
+  if @are_rules_up {
     @toggle_rules()
     if @phase is :shopping(_) { @pauses.start(:esc, pause_after_key) }
   } else if not @is_paused(:esc) {
@@ -347,14 +347,14 @@ pub fn Game.escape(edit self) {
 // Puts the rules away, rings up the basket, or goes on to the next screen.
 pub fn Game.confirm(edit self) {
   // After an Enter has put the rules away, the next one is dropped, whatever was behind them.
-  claim if old @is_reading { @is_paused(:enter) }
+  claim if old @are_rules_up { @is_paused(:enter) }
 
   // Whatever an Enter does, the one right after it can't leave a receipt or the results.
-  claim not @is_reading and if @phase is :receipt(_) | :finished { @is_paused(:enter) }
+  claim not @are_rules_up and if @phase is :receipt(_) | :finished { @is_paused(:enter) }
 
   // Unless it puts the rules away, an Enter during a pause is dropped. Any other that brings up a
   // receipt or the results starts a pause.
-  claim if old @is_reading {
+  claim if old @are_rules_up {
     @pauses.enter.left == max(old @pauses.enter.left, 500ms) and @pauses.esc == old @pauses.esc
   } else if old @pauses.enter.left > 0s {
     identical(self, old self)
@@ -362,7 +362,7 @@ pub fn Game.confirm(edit self) {
     @pauses.enter.left == 500ms
   }
 
-  claim if old @is_reading {
+  claim if old @are_rules_up {
     is_same_but_for_rules(self, old self)
   } else if old @pauses.enter.left <= 0s and old @phase is :shopping(before) {
     if can_buy(before.list, before.keys(), before.shown().prices) {
@@ -380,7 +380,7 @@ pub fn Game.confirm(edit self) {
       and if @phase is :shopping(next) { next.draft is none and next.elapsed == 0s } else { true }
   }
 
-  if @is_reading {
+  if @are_rules_up {
     @toggle_rules()
     @pauses.start(:enter, pause_after_key)
     return
@@ -412,7 +412,7 @@ pub fn Game.confirm(edit self) {
 
 // Each list has its own generator, so a seed gives the same shop however quickly it's played.
 fn Game.start_round(edit self) {
-  proved require not @is_over() and not @is_paused(:enter) and not @is_reading
+  proved require not @is_over() and not @is_paused(:enter) and not @are_rules_up
 
   number = @outcomes.size
   var rng = random.stream(@seed, number)
@@ -430,6 +430,6 @@ fn Game.finish_round(edit self, take outcome: Outcome, shopped: Duration, pause_
   if edit @race is some(race) { race.finish_list(outcome, shopped) }
   @outcomes.push(outcome)
   @phase = :receipt(outcome)
-  @is_reading = false
+  @are_rules_up = false
   @pauses.start(:enter, pause_length)
 }

@@ -7,7 +7,7 @@ import ./dealer
 import ./register { Line, Receipt, accounts_for, amount_due, packs_in, ring_up }
 import ./score { Points }
 import ./shop { Need, Prices, is_lettered }
-import ./shorthand { Mistake, Reading, asks_for, is_basket, is_basket_so_far }
+import ./shorthand { Mistake, ParsedBasket, asks_for, is_basket, is_basket_so_far }
 
 // One set of labels. `before` is the set that it replaces on the screen, however many passed
 // unseen, so that the changes can be pointed out.
@@ -184,7 +184,7 @@ pub fn Round.start_over(edit self) {
   @draft = none
 }
 
-pub fn Round.reading(self) -> Reading {
+pub fn Round.parsed_basket(self) -> ParsedBasket {
   claim is_from(result.items, @shown().prices.labels)
   claim (result.mistake is none) == is_basket(@keys(), @shown().prices.labels)
   claim (result.mistake is none | some(:unfinished))
@@ -198,25 +198,29 @@ pub fn Round.reading(self) -> Reading {
 
 // Charges for the typed basket and scores it, or fails with a Refusal.
 pub fn Round.check_out(self) -> Outcome {
-  claim succeeds == (@reading().mistake is none and fills(@list, @reading().items))
-  claim if succeeds { is_fair(result, @list, @reading().items, @shown().prices) }
+  claim succeeds == (@parsed_basket().mistake is none and fills(@list, @parsed_basket().items))
+  claim if succeeds {
+    is_fair(result, @list, @parsed_basket().items, @shown().prices)
+  }
+
   claim if succeeds { result.mistake is none and not result.left_out_number }
   claim succeeds == can_buy(@list, @keys(), @shown().prices)
   claim if succeeds { settles(result, @list, @keys(), @shown().prices) }
   claim if succeeds { charges_only_typed(result, @keys()) }
 
-  reading = @reading()
-  if reading.mistake is some(mistake) { fail Refusal.mistyped(mistake) }
-  missing = basket.missing(@list, reading.items)
+  parsed = @parsed_basket()
+  if parsed.mistake is some(mistake) { fail Refusal.mistyped(mistake) }
+  missing = basket.missing(@list, parsed.items)
   if not missing.is_empty() { fail Refusal.still_needs(missing) }
-  @sale(reading.items)
+  @sale(parsed.items)
 }
 
 // When time runs out, a basket that only lacks its Enter still counts. A number at its end that's
 // still waiting for its letter is left out.
 pub fn Round.time_out(self) -> Outcome {
-  claim if is_basket_so_far(@keys(), @shown().prices.labels) and fills(@list, @reading().items) {
-    is_fair(result, @list, @reading().items, @shown().prices)
+  claim if is_basket_so_far(@keys(), @shown().prices.labels)
+      and fills(@list, @parsed_basket().items) {
+    is_fair(result, @list, @parsed_basket().items, @shown().prices)
   } else {
     result.paid is none and result.points == 0
   }
@@ -224,7 +228,7 @@ pub fn Round.time_out(self) -> Outcome {
   claim if is_basket_so_far(@keys(), @shown().prices.labels) {
     result.mistake is none
   } else {
-    result.mistake is not none and result.mistake == @reading().mistake
+    result.mistake is not none and result.mistake == @parsed_basket().mistake
   }
 
   claim result.left_out_number
@@ -233,11 +237,11 @@ pub fn Round.time_out(self) -> Outcome {
   claim settles(result, @list, @keys(), @shown().prices)
   claim charges_only_typed(result, @keys())
 
-  reading = @reading()
-  ends_in_number = reading.mistake is some(:unfinished)
-  mistake = if ends_in_number { none } else { reading.mistake }
-  if mistake is none and basket.missing(@list, reading.items).is_empty() {
-    return Outcome { ..@sale(reading.items), left_out_number: ends_in_number }
+  parsed = @parsed_basket()
+  ends_in_number = parsed.mistake is some(:unfinished)
+  mistake = if ends_in_number { none } else { parsed.mistake }
+  if mistake is none and basket.missing(@list, parsed.items).is_empty() {
+    return Outcome { ..@sale(parsed.items), left_out_number: ends_in_number }
   }
 
   Outcome {
@@ -367,7 +371,7 @@ pub proof fn waste_never_scores(thrifty: Round, lavish: Round) {
 // Whoever types the cheapest basket is charged what the game said that it costs.
 pub proof fn the_cheapest_basket_costs_what_it_says(round: Round) {
   claim if round.check_out() returns outcome
-      and accounts_for(outcome.cheapest.lines, round.reading().items) {
+      and accounts_for(outcome.cheapest.lines, round.parsed_basket().items) {
     outcome.paid is some(paid) and due(paid) == due(outcome.cheapest) and outcome.points == 100
   }
 }

@@ -10,17 +10,17 @@ const change_warning = 2s
 const deadline_warning = 10s
 
 pub fn show(current: Round, refusal: Refusal?, is_rush: Bool) {
-  reading = current.reading()
+  parsed = current.parsed_basket()
   ui.column(gap: 1, () => {
     countdown(current, is_rush)
-    shelves.show(current.list, current.shown(), reading.items)
+    shelves.show(current.list, current.shown(), parsed.items)
     ui.column(() => {
       ui.panel("Basket", padding: (1, 0), () => typed_line(current.typed()))
 
       // A number that's still waiting for its letter is only a mistake once Enter is pressed.
       if refusal is some(reason) {
         ui.label(refusal_text(reason), style: bad)
-      } else if reading.mistake is some(mistake) and mistake is not :unfinished {
+      } else if parsed.mistake is some(mistake) and mistake is not :unfinished {
         ui.label(mistake.message(), style: bad)
       } else {
         hold_notice(current)

@@ -16,7 +16,7 @@ pub fn Mistake.message(self) -> Text {
 
 // `items` has an item for each label. If there's a mistake, they count what came before it, so that
 // a basket can be shown while it's half typed.
-pub data Reading { items: List<Item>, mistake: Mistake? }
+pub data ParsedBasket { items: List<Item>, mistake: Mistake? }
 
 // The rules of the shorthand, for claims.
 spec fn is_digit(char: Char) -> Bool { char is '0'..='9' }
@@ -82,7 +82,7 @@ pub proof fn a_letter_names_its_label(labels: [Label], place: Int) {
   claim label_named(labels[place].letter, labels) == place
 }
 
-pub fn parse(text: Str, labels: [Label]) -> Reading {
+pub fn parse(text: Str, labels: [Label]) -> ParsedBasket {
   claim is_from(result.items, labels)
   claim (result.mistake is none) == is_basket(text.char_list(), labels)
   claim (result.mistake is none | some(:unfinished)) == is_basket_so_far(text.char_list(), labels)
@@ -92,10 +92,10 @@ pub fn parse(text: Str, labels: [Label]) -> Reading {
 
   var items = labels.map(label => Item { label, count: 0 })
   leftover = add_packs(edit items, text.char_list(), labels) catch mistake {
-    return Reading { items, mistake }
+    return ParsedBasket { items, mistake }
   }
 
-  Reading { items, mistake: if leftover is none { none } else { :unfinished } }
+  ParsedBasket { items, mistake: if leftover is none { none } else { :unfinished } }
 }
 
 // Returns any number at the end, which has no letter yet.

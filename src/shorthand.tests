@@ -39,7 +39,7 @@ test "what comes before a mistake is still counted" { expect counts("2a b 3") ==
 
 test "every basket reads back from its shorthand" (amounts: [Count; 3]) {
   items = List.filled_by(3, at => Item { label: three_labels[at], count: amounts[at] })
-  expect parse(format(items), three_labels) == Reading { items, mistake: none }
+  expect parse(format(items), three_labels) == ParsedBasket { items, mistake: none }
 }
 
 test "any text gives an item for each label" (text: Text) {

@@ -89,17 +89,17 @@ fn top_row(state: Game) {
   match state.phase {
     :welcome if state.standings?.problem is some(problem) =>
       ui.label("Runs won't be saved: {problem}", bad)
-    :shopping(current) if state.is_reading =>
+    :shopping(current) if state.are_rules_up =>
       shopping_screen.time_left(current, state.race is not none)
     :shopping(_) if state.race is some(race) => rush_screens.target_row(race)
-    :receipt(_) if not state.is_reading and state.race?.laps.last() is some(lap) =>
+    :receipt(_) if not state.are_rules_up and state.race?.laps.last() is some(lap) =>
       rush_screens.lap_row(lap)
     else => ui.label("")
   }
 }
 
 fn screen(state: Game) {
-  if state.is_reading { return rules(state) }
+  if state.are_rules_up { return rules(state) }
 
   is_rush = state.race is not none
   match state.phase {
@@ -118,7 +118,7 @@ fn rules(state: Game) {
     // After a run, the table's best may be that run itself, which is no score to beat.
     rush_screens.welcome(
       state.change_interval,
-      if state.is_reading { none } else { state.standings },
+      if state.are_rules_up { none } else { state.standings },
     )
   }
 }
@@ -146,9 +146,9 @@ fn key_help(state: Game) -> Str {
   match state.phase {
     :shopping(current) if current.has_unseen_labels() =>
       "?, Esc or Enter go back   New labels: you must go back before you type"
-    :shopping(_) if state.is_reading =>
+    :shopping(_) if state.are_rules_up =>
       "?, Esc or Enter go back, or just carry on typing   Ctrl-C quit"
-    _ if state.is_reading => "?, Esc or Enter go back   q quit"
+    _ if state.are_rules_up => "?, Esc or Enter go back   q quit"
     :welcome if state.race is none => "Enter start   r rush hour   q quit"
     :welcome => "Enter start   r ordinary game   q quit"
     :shopping(_) => "Enter ring it up   Backspace delete   Esc start over   ? rules   Ctrl-C quit"
