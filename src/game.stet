@@ -54,7 +54,7 @@ pub type Game {
     :finished => @is_over()
   }
 
-  claim if @race is none { @outcomes.size <= list_sizes.size }
+  claim if not @is_rush() { @outcomes.size <= list_sizes.size }
 
   // In rush hour, each receipt has changed the clock once, by what its basket was worth.
   claim if @race is some(race) {
@@ -97,12 +97,15 @@ pub type Edit = add(Char) | delete | start_over
 
 pub fn Game.new(seed: u32, change_interval: Duration) -> Game { Game { seed, change_interval } }
 
+// Whether the game is rush hour.
+pub fn Game.is_rush(self) -> Bool { @race is not none }
+
 // Changes between the ordinary game and rush hour, if the game hasn't begun.
 pub fn Game.switch_mode(edit self) {
   claim if old @phase is not :welcome { identical(self, old self) }
 
   if @phase is not :welcome { return }
-  @race = if @race is none { Race.new() } else { none }
+  @race = if @is_rush() { none } else { Race.new() }
   @standings = none
 }
 
@@ -149,7 +152,7 @@ pub fn Game.request_quit(edit self) -> Bool {
   // Nobody loses a run that has begun, and still has time, without being asked.
   claim if result and @race is some(race) { race.laps.is_empty() or race.left <= 0s }
 
-  is_mid_run = @race is not none and @phase is :receipt(_) and not @is_over()
+  is_mid_run = @is_rush() and @phase is :receipt(_) and not @is_over()
   @is_asking_to_quit = is_mid_run and not @is_paused(:enter)
   not is_mid_run and not @is_paused(:enter)
 }
@@ -165,9 +168,12 @@ pub fn Game.is_over(self) -> Bool {
   if @race is some(race) { race.is_over() } else { @outcomes.size >= list_sizes.size }
 }
 
+// Whether rush hour's clock ran out while a list was open, and not by a receipt's loss.
+pub fn Game.clock_ran_out(self) -> Bool { @race?.laps.last()?.before == 0s }
+
 // Whether rush hour has just been chosen, or a run has ended and is waiting to be saved and ranked.
 pub fn Game.needs_standings(self) -> Bool {
-  @race is not none and (@phase is :welcome or @is_over()) and @standings is none
+  @is_rush() and (@phase is :welcome or @is_over()) and @standings is none
 }
 
 pub fn Game.set_standings(edit self, take standings: Standings) {
@@ -179,7 +185,7 @@ pub fn Game.set_standings(edit self, take standings: Standings) {
 
 pub fn Game.score(self) -> Int {
   claim result == points_of(@outcomes)
-  claim 0 <= result and if @race is none { result <= 500 }
+  claim 0 <= result and if not @is_rush() { result <= 500 }
 
   @outcomes.sum(outcome => outcome.points)
 }
@@ -232,7 +238,7 @@ pub fn Game.pass_time(edit self, time: Duration) {
     if before.elapsed + time >= before.time_limit {
       has_scored(self, old @outcomes, before)
         and has_lapped(@race, old @race, before.elapsed + time)
-        and if @race is not none { @is_over() }
+        and if @is_rush() { @is_over() }
     } else {
       @outcomes == old @outcomes
         and @race == old @race
@@ -375,7 +381,7 @@ pub fn Game.confirm(edit self) {
     }
   } else if old @pauses.enter.left <= 0s {
     @outcomes == (if old @phase is :finished { [] } else { old @outcomes })
-      and (@race is none) == (old @race is none)
+      and @is_rush() == (old self).is_rush()
       and (old @phase is :finished or @race == old @race)
       and if @phase is :shopping(next) { next.draft is none and next.elapsed == 0s } else { true }
   }
@@ -403,7 +409,7 @@ pub fn Game.confirm(edit self) {
       @pauses.start(:enter, pause_after_key)
     }
     :finished => {
-      race = @race.map(_ => Race.new())
+      race = if @is_rush() { Race.new() } else { none }
       self = Game { seed: @seed +% 1, change_interval: @change_interval, race }
       @start_round()
     }

@@ -14,7 +14,7 @@ import ./styles { bad, bold, good, muted, plain }
 const other_rows = 6
 
 // `clock_ran_out` is for rush hour, whose clock may run out before the labels have changed.
-pub fn show(outcome: Outcome, clock_ran_out: Bool = false) {
+pub fn show(outcome: Outcome, clock_ran_out: Bool) {
   verdict(outcome, clock_ran_out)
   ui.with_size((_, rows) => ui.row(() => {
     if outcome.paid is some(paid) {

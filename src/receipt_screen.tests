@@ -9,7 +9,9 @@ type Rows = Int where 19 <= it <= 21
 
 fn screen_for(outcome: Outcome, rows: Int = 19) -> Text {
   var session = ui.Session.new((78, rows))
-  session.render((edit provider) => with ui.View = edit provider { show(outcome) }).text()
+  session
+    .render((edit provider) => with ui.View = edit provider { show(outcome, clock_ran_out: false) })
+    .text()
 }
 
 const labels: List<Label> = [

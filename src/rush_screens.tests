@@ -15,7 +15,7 @@ test "r switches the rules between the two games, and only there" {
   expect play.press("r") == ordinary and play.press("\r").contains("48s for this list")
   expect play.press("r").contains("There's no label \"r\".")
   receipt = play.press("\x7fc f\r")
-  expect play.press("r") == receipt and play.state.race is none
+  expect play.press("r") == receipt and not play.state.is_rush()
 }
 
 test "rush hour's rules fit at the slowest pace" {

@@ -77,7 +77,7 @@ fn title_bar(state: Game) {
   ui.row(padding: (1, 0), style: badge(accent), () => {
     ui.label("BEAT THE PRICE CHANGES", width: :fill)
     if state.phase is not :welcome {
-      list = if state.race is none { "{number} of {list_sizes.size}" } else { "{number}" }
+      list = if state.is_rush() { "{number}" } else { "{number} of {list_sizes.size}" }
       ui.label("List {list}   Score {state.score()}   ★ {state.stars()}")
     }
   })
@@ -89,8 +89,7 @@ fn top_row(state: Game) {
   match state.phase {
     :welcome if state.standings?.problem is some(problem) =>
       ui.label("Runs won't be saved: {problem}", bad)
-    :shopping(current) if state.are_rules_up =>
-      shopping_screen.time_left(current, state.race is not none)
+    :shopping(current) if state.are_rules_up => shopping_screen.time_left(current, state.is_rush())
     :shopping(_) if state.race is some(race) => rush_screens.target_row(race)
     :receipt(_) if not state.are_rules_up and state.race?.laps.last() is some(lap) =>
       rush_screens.lap_row(lap)
@@ -101,18 +100,17 @@ fn top_row(state: Game) {
 fn screen(state: Game) {
   if state.are_rules_up { return rules(state) }
 
-  is_rush = state.race is not none
   match state.phase {
     :welcome => rules(state)
-    :shopping(current) => shopping_screen.show(current, state.refusal, is_rush)
-    :receipt(outcome) => receipt_screen.show(outcome, state.race?.laps.last()?.before == 0s)
-    :finished if is_rush => rush_screens.results(state)
+    :shopping(current) => shopping_screen.show(current, state.refusal, state.is_rush())
+    :receipt(outcome) => receipt_screen.show(outcome, state.clock_ran_out())
+    :finished if state.is_rush() => rush_screens.results(state)
     :finished => summary_screens.results(state)
   }
 }
 
 fn rules(state: Game) {
-  if state.race is none {
+  if not state.is_rush() {
     summary_screens.welcome(state.change_interval, is_first_list: state.outcomes.is_empty())
   } else {
     // After a run, the table's best may be that run itself, which is no score to beat.
@@ -149,8 +147,8 @@ fn key_help(state: Game) -> Str {
     :shopping(_) if state.are_rules_up =>
       "?, Esc or Enter go back, or just carry on typing   Ctrl-C quit"
     _ if state.are_rules_up => "?, Esc or Enter go back   q quit"
-    :welcome if state.race is none => "Enter start   r rush hour   q quit"
-    :welcome => "Enter start   r ordinary game   q quit"
+    :welcome if state.is_rush() => "Enter start   r ordinary game   q quit"
+    :welcome => "Enter start   r rush hour   q quit"
     :shopping(_) => "Enter ring it up   Backspace delete   Esc start over   ? rules   Ctrl-C quit"
     :receipt(_) => "Enter go on   ? rules   q quit"
     :finished => "Enter play again   ? rules   q quit"

@@ -285,7 +285,7 @@ test "nothing that a player does breaks the game" (seed: u32, is_rush: Bool, ste
     }
 
     _ = play.screen()
-    expect play.state.outcomes.size <= 5 or play.state.race is not none
+    expect play.state.outcomes.size <= 5 or play.state.is_rush()
     expect play.state.score() <= 100 * play.state.outcomes.size
   }
 }
