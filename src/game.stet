@@ -192,29 +192,6 @@ pub fn Game.score(self) -> Int {
 
 spec fn points_of(outcomes: [Outcome]) -> Int { outcomes.sum(outcome => outcome.points) }
 
-// Whether the round's outcome has been added to the earlier ones, and is on the screen. With
-// nothing typed, no prices are held, so only the last labels are sure not to have changed.
-spec fn has_scored(game: Game, earlier: [Outcome], played: Round) -> Bool {
-  game.phase is :receipt(outcome)
-    and game.outcomes == earlier + [outcome]
-    and points_of(game.outcomes) == points_of(earlier) + outcome.points
-    and if played.draft is some(draft) {
-      settles(outcome, played.list, played.keys(), draft.board.prices)
-    } else if played.is_last_board() {
-      settles(outcome, played.list, [], played.live.prices)
-    } else {
-      any prices: Prices { settles(outcome, played.list, [], prices) }
-    }
-}
-
-// Whether rush hour has added one lap to its earlier ones, which took this long.
-spec fn has_lapped(race: Race?, earlier: Race?, shopped: Duration) -> Bool {
-  before = earlier else return race is none
-  race is some(after)
-    and before.laps.is_prefix_of(after.laps)
-    and after.laps.last()?.shopped == shopped
-}
-
 // How many baskets were rung up, whatever they scored.
 pub fn Game.baskets(self) -> Size { @outcomes.count(outcome => outcome.paid is not none) }
 
@@ -230,42 +207,6 @@ pub fn Game.pass_pause(edit self, key: PausedKey, time: Duration) {
   claim has_run_for(time, key, @pauses, old @pauses)
 
   @pauses.pass_time(key, time)
-}
-
-pub fn Game.pass_time(edit self, time: Duration) {
-  claim @pauses.esc == old @pauses.esc
-  claim if old @phase is :shopping(before) {
-    if before.elapsed + time >= before.time_limit {
-      has_scored(self, old @outcomes, before)
-        and has_lapped(@race, old @race, before.elapsed + time)
-        and if @is_rush() { @is_over() }
-    } else {
-      @outcomes == old @outcomes
-        and @race == old @race
-        and @phase is :shopping(after)
-        and after.list == before.list
-        and after.draft == before.draft
-        and after.elapsed == before.elapsed + time
-    }
-  } else {
-    @outcomes == old @outcomes and @race == old @race and identical(@phase, old @phase)
-  }
-
-  claim if old @phase is :shopping(_) and @phase is :receipt(_) {
-    @pauses.enter.left == 1500ms
-  } else {
-    @pauses.enter == old @pauses.enter
-  }
-
-  // Only a time-out's receipt takes the rules' place.
-  claim @are_rules_up == (old @are_rules_up and @outcomes.size == old @outcomes.size)
-
-  if edit @phase is :shopping(current) {
-    current.pass_time(time)
-    if current.time_left() <= 0s {
-      @finish_round(current.time_out(), current.elapsed, pause_after_time_out)
-    }
-  }
 }
 
 pub fn Game.edit_basket(edit self, change: Edit) {
@@ -350,70 +291,80 @@ pub fn Game.escape(edit self) {
   }
 }
 
-// Puts the rules away, rings up the basket, or goes on to the next screen.
+// Does what Enter does. Each of its jobs follows, with a spec function that says what it promises.
 pub fn Game.confirm(edit self) {
-  // After an Enter has put the rules away, the next one is dropped, whatever was behind them.
-  claim if old @are_rules_up { @is_paused(:enter) }
+  claim if old @are_rules_up {
+    has_put_rules_away(self, old self)
+  } else if old @pauses.enter.left > 0s {
+    identical(self, old self)
+  } else {
+    match old @phase {
+      :shopping(played) => has_checked_out(self, old self, played)
+      :welcome | :receipt(_) => has_moved_on(self, old self)
+      :finished => has_begun_again(self, old self)
+    }
+  }
 
   // Whatever an Enter does, the one right after it can't leave a receipt or the results.
   claim not @are_rules_up and if @phase is :receipt(_) | :finished { @is_paused(:enter) }
 
-  // Unless it puts the rules away, an Enter during a pause is dropped. Any other that brings up a
-  // receipt or the results starts a pause.
-  claim if old @are_rules_up {
-    @pauses.enter.left == max(old @pauses.enter.left, 500ms) and @pauses.esc == old @pauses.esc
-  } else if old @pauses.enter.left > 0s {
-    identical(self, old self)
-  } else if @phase is :receipt(_) | :finished {
-    @pauses.enter.left == 500ms
-  }
-
-  claim if old @are_rules_up {
-    is_same_but_for_rules(self, old self)
-  } else if old @pauses.enter.left <= 0s and old @phase is :shopping(before) {
-    if can_buy(before.list, before.keys(), before.shown().prices) {
-      has_scored(self, old @outcomes, before) and has_lapped(@race, old @race, before.elapsed)
-    } else {
-      @outcomes == old @outcomes
-        and @race == old @race
-        and identical(@phase, old @phase)
-        and @refusal is not none
-    }
-  } else if old @pauses.enter.left <= 0s {
-    @outcomes == (if old @phase is :finished { [] } else { old @outcomes })
-      and @is_rush() == (old self).is_rush()
-      and (old @phase is :finished or @race == old @race)
-      and if @phase is :shopping(next) { next.draft is none and next.elapsed == 0s } else { true }
-  }
-
-  if @are_rules_up {
-    @toggle_rules()
-    @pauses.start(:enter, pause_after_key)
-    return
-  }
-
+  if @are_rules_up { return @put_rules_away() }
   if @is_paused(:enter) { return }
   match @phase {
-    :welcome => @start_round()
-    :shopping(current) => {
-      outcome = current.check_out() catch refusal {
-        @refusal = refusal
-        return
-      }
-
-      @finish_round(outcome, current.elapsed, pause_after_key)
-    }
-    :receipt(_) if not @is_over() => @start_round()
-    :receipt(_) => {
-      @phase = :finished
-      @pauses.start(:enter, pause_after_key)
-    }
-    :finished => {
-      race = if @is_rush() { Race.new() } else { none }
-      self = Game { seed: @seed +% 1, change_interval: @change_interval, race }
-      @start_round()
-    }
+    :shopping(_) => @check_out()
+    :welcome | :receipt(_) => @move_on()
+    :finished => @begin_again()
   }
+}
+
+fn Game.put_rules_away(edit self) {
+  proved require @are_rules_up
+  claim has_put_rules_away(self, old self)
+
+  @toggle_rules()
+  @pauses.start(:enter, pause_after_key)
+}
+
+// Nothing else changes, but the next Enter is dropped, whatever was behind the rules.
+spec fn has_put_rules_away(game: Game, earlier: Game) -> Bool {
+  not game.are_rules_up
+    and is_same_but_for_rules(game, earlier)
+    and game.pauses.enter.left == max(earlier.pauses.enter.left, 500ms)
+    and game.pauses.esc == earlier.pauses.esc
+}
+
+fn Game.move_on(edit self) {
+  proved require @phase is :welcome | :receipt(_) and not @is_paused(:enter) and not @are_rules_up
+  claim has_moved_on(self, old self)
+
+  if not @is_over() { return @start_round() }
+  @phase = :finished
+  @pauses.start(:enter, pause_after_key)
+}
+
+// The next list is open, or after the last one the results are up. The score and clock are kept.
+spec fn has_moved_on(game: Game, earlier: Game) -> Bool {
+  game.outcomes == earlier.outcomes
+    and game.race == earlier.race
+    and if earlier.is_over() {
+      game.phase is :finished and game.pauses.enter.left == 500ms
+    } else {
+      has_fresh_list(game)
+    }
+}
+
+fn Game.begin_again(edit self) {
+  proved require @phase is :finished
+  claim has_begun_again(self, old self)
+
+  race = if @is_rush() { Race.new() } else { none }
+  self = Game { seed: @seed +% 1, change_interval: @change_interval, race }
+  @start_round()
+}
+
+// The first list of a new game is open, and the game is of the same kind.
+spec fn has_begun_again(game: Game, earlier: Game) -> Bool {
+  game.outcomes.is_empty() and game.is_rush() == earlier.is_rush() and has_fresh_list(game)
 }
 
 // Each list has its own generator, so a seed gives the same shop however quickly it's played.
@@ -429,6 +380,74 @@ fn Game.start_round(edit self) {
   @standings = none
 }
 
+spec fn has_fresh_list(game: Game) -> Bool {
+  game.phase is :shopping(next) and next.draft is none and next.elapsed == 0s
+}
+
+fn Game.check_out(edit self) {
+  proved require @phase is :shopping(_) and not @is_paused(:enter)
+  claim old @phase is :shopping(played) and has_checked_out(self, old self, played)
+
+  :shopping(current) = @phase else panic("only an open list has a basket")
+  outcome = current.check_out() catch refusal {
+    @refusal = refusal
+    return
+  }
+
+  @finish_round(outcome, current.elapsed, pause_after_key)
+}
+
+// A basket that fills the list is scored, and its receipt is up. Any other is refused.
+spec fn has_checked_out(game: Game, earlier: Game, played: Round) -> Bool {
+  if can_buy(played.list, played.keys(), played.shown().prices) {
+    has_scored(game, earlier.outcomes, played)
+      and has_lapped(game.race, earlier.race, played.elapsed)
+      and game.pauses.enter.left == 500ms
+  } else {
+    game.outcomes == earlier.outcomes
+      and game.race == earlier.race
+      and identical(game.phase, earlier.phase)
+      and game.refusal is not none
+  }
+}
+
+pub fn Game.pass_time(edit self, time: Duration) {
+  claim @pauses.esc == old @pauses.esc
+  claim if old @phase is :shopping(before) {
+    if before.elapsed + time >= before.time_limit {
+      has_scored(self, old @outcomes, before)
+        and has_lapped(@race, old @race, before.elapsed + time)
+        and if @is_rush() { @is_over() }
+    } else {
+      @outcomes == old @outcomes
+        and @race == old @race
+        and @phase is :shopping(after)
+        and after.list == before.list
+        and after.draft == before.draft
+        and after.elapsed == before.elapsed + time
+    }
+  } else {
+    @outcomes == old @outcomes and @race == old @race and identical(@phase, old @phase)
+  }
+
+  claim if old @phase is :shopping(_) and @phase is :receipt(_) {
+    @pauses.enter.left == 1500ms
+  } else {
+    @pauses.enter == old @pauses.enter
+  }
+
+  // Only a time-out's receipt takes the rules' place.
+  claim @are_rules_up == (old @are_rules_up and @outcomes.size == old @outcomes.size)
+
+  if edit @phase is :shopping(current) {
+    current.pass_time(time)
+    if current.time_left() <= 0s {
+      @finish_round(current.time_out(), current.elapsed, pause_after_time_out)
+    }
+  }
+}
+
+// A list ends by Enter or by a time-out, and both come here.
 fn Game.finish_round(edit self, take outcome: Outcome, shopped: Duration, pause_length: Duration) {
   proved require @phase is :shopping(_)
 
@@ -438,4 +457,27 @@ fn Game.finish_round(edit self, take outcome: Outcome, shopped: Duration, pause_
   @phase = :receipt(outcome)
   @are_rules_up = false
   @pauses.start(:enter, pause_length)
+}
+
+// Whether the round's outcome has been added to the earlier ones, and is on the screen. With
+// nothing typed, no prices are held, so only the last labels are sure not to have changed.
+spec fn has_scored(game: Game, earlier: [Outcome], played: Round) -> Bool {
+  game.phase is :receipt(outcome)
+    and game.outcomes == earlier + [outcome]
+    and points_of(game.outcomes) == points_of(earlier) + outcome.points
+    and if played.draft is some(draft) {
+      settles(outcome, played.list, played.keys(), draft.board.prices)
+    } else if played.is_last_board() {
+      settles(outcome, played.list, [], played.live.prices)
+    } else {
+      any prices: Prices { settles(outcome, played.list, [], prices) }
+    }
+}
+
+// Whether rush hour has added one lap to its earlier ones, which took this long.
+spec fn has_lapped(race: Race?, earlier: Race?, shopped: Duration) -> Bool {
+  before = earlier else return race is none
+  race is some(after)
+    and before.laps.is_prefix_of(after.laps)
+    and after.laps.last()?.shopped == shopped
 }
