@@ -15,9 +15,12 @@ pub type Table { pub readonly runs: List<Run> }
 
 pub Table is Json
 
-// What a game was told of its table. `best` is none if that couldn't be read, and `place` is where
-// the run that has just ended got in. `problem` says why the file couldn't be read or saved.
-pub data Standings { best: Table? = none, place: Size? = none, problem: Text? = none }
+// What a player is told before a run. `warning` is why it won't be saved, if that's already plain.
+pub data Outlook { score_to_beat: Int? = none, warning: Text? = none }
+
+// What a player is told after a run. `best` is none if the table couldn't be read, and `place` is
+// where the run got in. `failure` says why the file couldn't be read or saved.
+pub data Standings { best: Table? = none, place: Size? = none, failure: Text? = none }
 
 pub fn Table.new() -> Table { Table { runs: [] } }
 

@@ -1,7 +1,7 @@
 // A whole game: shopping lists, each followed by its receipt. The ordinary game has five, and rush
 // hour goes on until its clock runs out.
 import random
-import ./best_runs { Standings }
+import ./best_runs { Outlook, Standings }
 import ./dealer
 import ./pause { PausedKey, Pauses, has_run_for }
 import ./round { Outcome, Refusal, Round, can_buy, is_same_but_for_cover, settles }
@@ -36,7 +36,8 @@ pub type Game {
   pub readonly outcomes: List<Outcome> = [],
   // Why the last Enter didn't ring up the basket, until that's edited.
   pub readonly refusal: Refusal? = none,
-  // Rush hour's table of best runs, once it's been fetched for the rules or the results.
+  // What the scorekeeper found for rush hour's opening rules, and what it found when the run ended.
+  pub readonly outlook: Outlook? = none,
   pub readonly standings: Standings? = none,
   // Whether the player has brought the rules back, so that they cover the phase's own screen.
   pub readonly are_rules_up: Bool = false,
@@ -71,8 +72,10 @@ pub type Game {
     }
   }
 
-  // A table that was fetched for the rules is gone by the end of the run, which is then saved.
-  claim if @phase is :shopping(_) { @standings is none }
+  // Only rush hour's opening rules have an outlook, and a run has no standings until it has ended,
+  // so none that are left over can keep it from being saved.
+  claim if @outlook is not none { @is_rush() and @phase is :welcome }
+  claim if @standings is not none { @is_rush() and @is_over() }
 
   // A run that has been ranked stays so until the next one, so it can't be saved twice.
   claim every method {
@@ -106,7 +109,7 @@ pub fn Game.switch_mode(edit self) {
 
   if @phase is not :welcome { return }
   @race = if @is_rush() { none } else { Race.new() }
-  @standings = none
+  @outlook = none
 }
 
 // Brings the rules back, or puts them away.
@@ -171,10 +174,18 @@ pub fn Game.is_over(self) -> Bool {
 // Whether rush hour's clock ran out while a list was open, and not by a receipt's loss.
 pub fn Game.clock_ran_out(self) -> Bool { @race?.laps.last()?.before == 0s }
 
-// Whether rush hour has just been chosen, or a run has ended and is waiting to be saved and ranked.
-pub fn Game.needs_standings(self) -> Bool {
-  @is_rush() and (@phase is :welcome or @is_over()) and @standings is none
+// Whether rush hour has just been chosen.
+pub fn Game.needs_outlook(self) -> Bool { @is_rush() and @phase is :welcome and @outlook is none }
+
+pub fn Game.set_outlook(edit self, take outlook: Outlook) {
+  proved require @needs_outlook()
+  claim identical(self, Game { ..old self, outlook: old outlook })
+
+  @outlook = outlook
 }
+
+// Whether a run has ended, and is waiting to be saved and ranked.
+pub fn Game.needs_standings(self) -> Bool { @is_rush() and @is_over() and @standings is none }
 
 pub fn Game.set_standings(edit self, take standings: Standings) {
   proved require @needs_standings()
@@ -377,7 +388,7 @@ fn Game.start_round(edit self) {
   list = if number == 0 { copy first_list } else { dealer.new_list(edit rng, size) }
   time_limit = @race?.left else @change_interval * boards_per_round
   @phase = :shopping(Round.new(list, @change_interval, time_limit, rng))
-  @standings = none
+  @outlook = none
 }
 
 spec fn has_fresh_list(game: Game) -> Bool {

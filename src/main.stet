@@ -40,6 +40,9 @@ fn run_on_screen(edit state: Game, scores: Path?) -> ui.Ending {
   (ending, received) = terminal.full_screen(time_to_stop, screen => with ScreenIo = screen.io() {
     ui.run(edit state, screen_options, (edit draft, edit provider) => with ui.View = edit provider {
       view.show(edit draft)
+
+      // The view has just handled any key or beat, so a run is saved in the very pass that ends it.
+      // The view runs again before the screen is painted, and so shows how the save went.
       scorekeeper.keep_up(scores, edit draft)
     })
   })
@@ -61,6 +64,9 @@ fn main() -> u8 {
   var state = Game.new(seed, 1s * options.seconds)
   if options.rush { state.switch_mode() }
   scores = scores_path(options)
+
+  // The view's first pass comes before its first keep_up. With --rush, this gives that pass its
+  // score to beat and its warning.
   scorekeeper.keep_up(scores, edit state)
   ending = run_on_screen(edit state, scores) catch e {
     return io.report(1, "beat-the-prices: can't use the terminal: {e}")

@@ -9,13 +9,11 @@ import ./shopping_screen { whole_seconds }
 import ./styles { accent, bad, bold, good, muted, plain }
 import ./summary_screens { offer_topics, shop_topic, topic }
 
-pub fn welcome(change_interval: Duration, standings: Standings?) {
+pub fn welcome(change_interval: Duration, score_to_beat: Int?) {
   ui.column(gap: 1, () => {
     ui.row(gap: 2, () => {
       ui.label("Rush hour: shop until your clock runs out.", bold)
-      if standings?.best?.runs.first() is some(run) {
-        ui.label("Score to beat: {run.points}", styles.offer)
-      }
+      if score_to_beat is some(points) { ui.label("Score to beat: {points}", styles.offer) }
     })
 
     shop_topic()
@@ -92,10 +90,10 @@ fn table_row(position: Str, cells: [Str], mark: Str, style: Style) {
 }
 
 fn save_notice(standings: Standings, points: Int) {
-  if standings.problem is some(problem) {
+  if standings.failure is some(failure) {
     ui.column(() => {
       ui.label("This run wasn't saved:", bad)
-      ui.label(problem)
+      ui.label(failure)
     })
   } else if points == 0 {
     ui.label("This run wasn't saved, since it scored 0.")

@@ -1,5 +1,5 @@
 // Plays rush hour with the keys, and reads its screens.
-import ./best_runs { Run, Table }
+import ./best_runs { Outlook, Run, Table }
 import ./player { Play, best_text, current_round, pass_pauses }
 import ./reader
 
@@ -159,7 +159,7 @@ test "the longest receipt keeps all its rows when it says that the run wasn't sa
   _ = play.go_to_list(3)
   play.state.pass_time(250s)
   receipt = play.press("99a99b99c99d99e99f99g99h99i99j\r")
-  play.state.set_standings(Standings { problem: "the disk is full" })
+  play.state.set_standings(Standings { failure: "the disk is full" })
   expect play.screen().lines()[..21] == receipt.lines()[..21]
   expect play.screen().lines()[21].trim()
     == "Enter go on   ? rules   q quit   This run wasn't saved. The results say why."
@@ -168,7 +168,7 @@ test "the longest receipt keeps all its rows when it says that the run wasn't sa
 test "a long path in the warning is cut short, and the rules stay whole" {
   var play = Play.new(42)
   usual = play.press("r")
-  play.state.set_standings(Standings { problem: "access is denied ({"folder/".repeat(600)}x)" })
+  play.state.set_outlook(Outlook { warning: "access is denied ({"folder/".repeat(600)}x)" })
   expect top_row(play.screen()).starts_with("Runs won't be saved: access is denied (folder/")
   expect play.screen().lines()[2..] == usual.lines()[2..]
 }
@@ -192,7 +192,7 @@ test "every screen of a very long run fits" {
   var best = Table.new()
   run = Run { points: 999_999_999_999, baskets: 9_999_999_999, stars: 0, shop: 4294967295 }
   for _ in 0..5 { _ = best.add(run) }
-  play.state.set_standings(Standings { best, place: 4, problem: "the disk is full" })
+  play.state.set_standings(Standings { best, place: 4, failure: "the disk is full" })
   receipt = play.screen()
   expect receipt.contains("The run is over.") and receipt.contains("wasn't saved")
   results = play.press("\r")

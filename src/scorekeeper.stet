@@ -1,10 +1,13 @@
-// Saves each run of rush hour as it ends, and gives the game the table to show.
-import ./best_runs { Run, Standings }
+// Looks at the scores file when rush hour is chosen, and saves each run as it ends.
+import ./best_runs { Outlook, Run, Standings }
 import ./game { Game }
 import ./score_file
 
-// Call this after every event, and before the screen is drawn. `file` is none if there's no home
-// folder and none was named.
+const no_home = "there's no home folder, so name a file with --scores"
+
+// Gives the game its outlook or its standings if it's waiting for them, and otherwise does nothing.
+// Call this whenever the game may have changed. `file` is none if there's no home folder and none
+// was named.
 pub fn keep_up(file: Path?, edit state: Game) {
   // Only a run that has ended is saved, only once, and as it was played.
   claim before score_file.save(_, pace, run) {
@@ -22,16 +25,36 @@ pub fn keep_up(file: Path?, edit state: Game) {
   claim if score_file.save called { state.standings is not none }
   claim never uses files except [files.read, score_file.save]
 
-  if state.needs_standings() { state.set_standings(standings_for(file, state)) }
+  if state.needs_outlook() { state.set_outlook(preview_run(file, state)) }
+  if state.needs_standings() { state.set_standings(record_run(file, state)) }
 }
 
-fn standings_for(file: Path?, state: Game) -> Standings {
-  path = file
-    else return Standings { problem: "there's no home folder, so name a file with --scores" }
+// Finds the score to beat, and any reason that's already plain why the run won't be saved.
+fn preview_run(file: Path?, state: Game) -> Outlook {
+  path = file else return Outlook { warning: no_home }
+  var outlook = Outlook {}
+  {
+    best = score_file.load(path, state.change_interval.seconds())
+    outlook.score_to_beat = best.runs.first()?.points
+    score_file.check_folder(path)
+  } catch e {
+    outlook.warning = explain(e.warning(), path)
+  }
 
+  outlook
+}
+
+// Saves a run that has ended, unless it scored 0, and returns the table to show.
+fn record_run(file: Path?, state: Game) -> Standings {
+  path = file else return Standings { failure: no_home }
   pace = state.change_interval.seconds()
-  if state.phase is :welcome { return look_ahead(path, pace) }
-  if state.score() == 0 { return look_up(path, pace) }
+  if state.score() == 0 {
+    best = score_file.load(path, pace) catch e {
+      return Standings { failure: explain(e.message(), path) }
+    }
+
+    return Standings { best }
+  }
 
   run = Run {
     points: state.score(),
@@ -41,32 +64,13 @@ fn standings_for(file: Path?, state: Game) -> Standings {
   }
 
   saved = score_file.save(path, pace, run) catch e {
-    // A file that can't be saved may still have a table to show.
-    return Standings { ..look_up(path, pace), problem: explain(e.message(), path) }
+    // A file that can't be saved may still have a table to show. If it can't be read either, the
+    // save's reason is the one to give.
+    best = score_file.load(path, pace) catch _ { none }
+    return Standings { best, failure: explain(e.message(), path) }
   }
 
   Standings { best: saved.best, place: saved.place }
-}
-
-fn look_up(path: Path, pace: Int) -> Standings {
-  best = score_file.load(path, pace) catch e {
-    return Standings { problem: explain(e.message(), path) }
-  }
-
-  Standings { best }
-}
-
-// Before a run, finds the table, and any reason that's already plain why it won't be saved.
-fn look_ahead(path: Path, pace: Int) -> Standings {
-  var standings = Standings {}
-  {
-    standings.best = score_file.load(path, pace)
-    score_file.check_folder(path)
-  } catch e {
-    standings.problem = explain(e.warning(), path)
-  }
-
-  standings
 }
 
 // The reason comes first, since a long path is cut short.

@@ -87,8 +87,7 @@ fn title_bar(state: Game) {
 // uses the gap under the title.
 fn top_row(state: Game) {
   match state.phase {
-    :welcome if state.standings?.problem is some(problem) =>
-      ui.label("Runs won't be saved: {problem}", bad)
+    _ if state.outlook?.warning is some(warning) => ui.label("Runs won't be saved: {warning}", bad)
     :shopping(current) if state.are_rules_up => shopping_screen.time_left(current, state.is_rush())
     :shopping(_) if state.race is some(race) => rush_screens.target_row(race)
     :receipt(_) if not state.are_rules_up and state.race?.laps.last() is some(lap) =>
@@ -113,11 +112,7 @@ fn rules(state: Game) {
   if not state.is_rush() {
     summary_screens.welcome(state.change_interval, is_first_list: state.outcomes.is_empty())
   } else {
-    // After a run, the table's best may be that run itself, which is no score to beat.
-    rush_screens.welcome(
-      state.change_interval,
-      if state.are_rules_up { none } else { state.standings },
-    )
+    rush_screens.welcome(state.change_interval, state.outlook?.score_to_beat)
   }
 }
 
@@ -132,9 +127,8 @@ fn bottom_row(state: Game) {
   ui.row(gap: 3, () => {
     ui.label(key_help(state), style: muted)
 
-    // A player may quit from the last receipt, or from the rules over it, and never see the
-    // results.
-    if state.phase is :receipt(_) and state.standings?.problem is not none {
+    // The results tell of a failure themselves, but a player may quit before reaching them.
+    if state.standings?.failure is not none and state.phase is not :finished {
       ui.label("This run wasn't saved. The results say why.", bad)
     }
   })
