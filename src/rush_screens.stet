@@ -1,35 +1,11 @@
-// What only rush hour shows: its rules, each list's target, what a receipt earned, and its results.
+// Rush hour's own rows and results: each list's target, what a receipt earned, and the best runs.
 import extra/term_ui as ui
 import extra/tui { Style }
 import ./best_runs { Standings, table_size }
+import ./clocks { whole_seconds }
 import ./game { Game }
 import ./rush { Lap, Race }
-import ./score { full_marks, star_points }
-import ./shopping_screen { whole_seconds }
-import ./styles { accent, bad, bold, good, muted, plain }
-import ./summary_screens { offer_topics, shop_topic, topic }
-
-pub fn welcome(change_interval: Duration, score_to_beat: Int?) {
-  ui.column(gap: 1, () => {
-    ui.row(gap: 2, () => {
-      ui.label("Rush hour: shop until your clock runs out.", bold)
-      if score_to_beat is some(points) { ui.label("Score to beat: {points}", styles.offer) }
-    })
-
-    shop_topic()
-    topic("Race", accent, """
-      The labels change every {change_interval.seconds()}s, and your first character holds the
-      prices. Ring up {star_points} points or more before they change again for a ★
-      """)
-    topic("Clock", accent, """
-      You start with {rush.starting_time.seconds()}s, which pass only while you shop. Each list has
-      a target, from {rush.first_target} points up to {full_marks}. Each point over it earns a
-      second, or two with a ★. Each point under loses one, {rush.most_seconds_lost} at most.
-      """)
-    offer_topics()
-    topic("Score", good, "{full_marks} points for the cheapest basket, less 2 for each 1% over it.")
-  })
-}
+import ./styles { bad, bold, good, muted, plain }
 
 pub fn target_row(race: Race) { ui.label("Target {race.target()} points", bold) }
 

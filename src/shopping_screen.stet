@@ -1,13 +1,13 @@
 // The screen on which a basket is typed: the countdown, the shelves and the typed line.
 import extra/term_ui as ui
 import extra/tui
+import ./clocks { time_left, whole_seconds }
 import ./round { Refusal, Round }
 import ./score { star_points }
 import ./shelves
 import ./styles { accent, bad, bold, good, muted }
 
 const change_warning = 2s
-const deadline_warning = 10s
 
 pub fn show(current: Round, refusal: Refusal?, is_rush: Bool) {
   parsed = current.parsed_basket()
@@ -45,16 +45,6 @@ fn countdown(current: Round, is_rush: Bool) {
     ui.column(width: :fixed(20), () => time_left(current, is_rush))
   })
 }
-
-pub fn time_left(current: Round, is_rush: Bool) {
-  ui.label(
-    "{whole_seconds(current.time_left())}s {if is_rush { "on the clock" } else { "for this list" }}",
-    style: if current.time_left() <= deadline_warning { bad } else { bold },
-    align: :right,
-  )
-}
-
-pub fn whole_seconds(time: Duration) -> Int { time.ms().ceil_div(1000) }
 
 // A line that's too long scrolls, so that its end stays in sight.
 fn typed_line(text: Str) {

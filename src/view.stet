@@ -1,13 +1,15 @@
 // Chooses the screen, and says what each key does.
 import bytes { encode_to, try_decode }
 import extra/term_ui as ui
+import ./clocks
 import ./game { Game, list_sizes }
 import ./pause { PausedKey }
 import ./receipt_screen
+import ./results_screen
+import ./rules_screen
 import ./rush_screens
 import ./shopping_screen
 import ./styles { accent, bad, badge, muted }
-import ./summary_screens
 
 // The game's clock moves on by this much at each beat.
 const beat = 100ms
@@ -88,7 +90,7 @@ fn title_bar(state: Game) {
 fn top_row(state: Game) {
   match state.phase {
     _ if state.outlook?.warning is some(warning) => ui.label("Runs won't be saved: {warning}", bad)
-    :shopping(current) if state.are_rules_up => shopping_screen.time_left(current, state.is_rush())
+    :shopping(current) if state.are_rules_up => clocks.time_left(current, state.is_rush())
     :shopping(_) if state.race is some(race) => rush_screens.target_row(race)
     :receipt(_) if not state.are_rules_up and state.race?.laps.last() is some(lap) =>
       rush_screens.lap_row(lap)
@@ -97,22 +99,14 @@ fn top_row(state: Game) {
 }
 
 fn screen(state: Game) {
-  if state.are_rules_up { return rules(state) }
+  if state.are_rules_up { return rules_screen.show(state) }
 
   match state.phase {
-    :welcome => rules(state)
+    :welcome => rules_screen.show(state)
     :shopping(current) => shopping_screen.show(current, state.refusal, state.is_rush())
     :receipt(outcome) => receipt_screen.show(outcome, state.clock_ran_out())
     :finished if state.is_rush() => rush_screens.results(state)
-    :finished => summary_screens.results(state)
-  }
-}
-
-fn rules(state: Game) {
-  if not state.is_rush() {
-    summary_screens.welcome(state.change_interval, is_first_list: state.outcomes.is_empty())
-  } else {
-    rush_screens.welcome(state.change_interval, state.outlook?.score_to_beat)
+    :finished => results_screen.show(state)
   }
 }
 
