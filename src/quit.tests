@@ -1,9 +1,8 @@
 // q asks before it throws a run away.
 import ./player { Play, backspace, best_text, current_round, escape }
+import ./rows { above_key_line, key_line }
 
 const question = "Quit? This run won't be saved. Press y to quit, or any other key to stay."
-
-fn key_line(screen: Str) -> Text { screen.lines()[21].trim() }
 
 test "q asks on a receipt in the middle of a run, and a second q only asks again" {
   var play = Play.rush(42)
@@ -13,7 +12,7 @@ test "q asks on a receipt in the middle of a run, and a second q only asks again
 
   asking = play.press("q")
   expect not play.session.has_quit() and key_line(asking) == question
-  expect asking.lines()[..21] == receipt.lines()[..21]
+  expect above_key_line(asking) == above_key_line(receipt)
   expect play.press("q") == asking and play.wait(10s) == asking and not play.session.has_quit()
 
   second = play.press("\r")
@@ -76,7 +75,8 @@ test "a run under way ends only by y at the question, which changes nothing else
 
       is_asked = is_q_heard
       if is_asked {
-        expect key_line(screen) == question and screen.lines()[..21] == twin.screen().lines()[..21]
+        expect key_line(screen) == question
+          and above_key_line(screen) == above_key_line(twin.screen())
       } else {
         expect screen == twin.press(key.bytes())
       }

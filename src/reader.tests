@@ -1,4 +1,5 @@
 // Reads a screen's text as a player would. It calls none of the game's functions.
+import ./rows { receipt_rows }
 import ./shop { Coupon, Label, Need, Prices, Product }
 
 // Returns what a row has in these columns.
@@ -101,8 +102,8 @@ pub data Slip {
 
 // Reads the player's receipt and the cheapest one, in a window of 80 columns.
 pub fn receipts(screen: Str) -> (Slip, Slip) {
-  rows = screen.lines()[4..21]
-  (slip(rows.map(row => columns(row, 1, 40))), slip(rows.map(row => columns(row, 40, 79))))
+  both = receipt_rows(screen)
+  (slip(both.map(row => columns(row, 1, 40))), slip(both.map(row => columns(row, 40, 79))))
 }
 
 fn slip(rows: [Text]) -> Slip {

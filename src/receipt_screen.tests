@@ -84,9 +84,12 @@ test "a receipt says that it's just what the list asked for only if it is" (
   expect screen.contains("Just what the list asked for") == is_exact
 }
 
+// These screens have no title bar, so only the verdict and its reason come above the receipts.
+const verdict_height = 2
+
 // Returns the rows of the left-hand receipt, without any border.
 fn printed_rows(screen: Str) -> List<Text> {
-  screen.lines()[2..].filter_map(line => {
+  screen.lines()[verdict_height..].filter_map(line => {
     row = reader.columns(line, 2, 37).trim()
     if line.starts_with("╭") or line.starts_with("╰") or row.is_empty() { return none }
     "{row.trim_prefix("Yours: ").words().list().join(" ")}"

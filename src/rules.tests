@@ -1,13 +1,7 @@
 // ? brings the rules back once a game has begun.
 import ./player { Play, backspace, best_text, current_round, escape, pass_pauses }
 import ./reader
-
-// Returns the rows between the top row and the line of keys.
-fn body(screen: Str) -> Text { screen.lines()[2..21].join("\n") }
-
-fn top_row(screen: Str) -> Text { screen.lines()[1].trim() }
-
-fn key_line(screen: Str) -> Text { screen.lines()[21].trim() }
+import ./rows { all_but_shelves, body, countdown_row, key_line, top_row }
 
 fn opening_rules(is_rush: Bool, interval: Duration = 8s) -> Text {
   var play = Play.new(42, interval)
@@ -191,7 +185,7 @@ test "a player who keeps reading has the same time, labels, basket and score as 
       return
     }
 
-    expect expected.lines()[2].trim_end().ends_with(" {top_row(reading.screen())}")
+    expect countdown_row(expected).ends_with(" {top_row(reading.screen())}")
     shelves = reading.press(match glance.way_back {
       :question_mark => "?"
       :esc => escape
@@ -200,8 +194,7 @@ test "a player who keeps reading has the same time, labels, basket and score as 
 
     // Only the notes may differ, since the reader saw fewer changes.
     expect reader.shelves(shelves).prices() == reader.shelves(expected).prices()
-    expect shelves.lines()[..3] == expected.lines()[..3]
-    expect shelves.lines()[14..] == expected.lines()[14..]
+    expect all_but_shelves(shelves) == all_but_shelves(expected)
     expect current_round(reading.state).elapsed == current_round(watching.state).elapsed
 
     // The key that brought back the shelves would be ignored for now, as pause.tests checks.

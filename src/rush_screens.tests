@@ -2,9 +2,7 @@
 import ./best_runs { Outlook, Run, Table }
 import ./player { Play, best_text, current_round, pass_pauses }
 import ./reader
-
-// Returns the row under the title, which has the target.
-fn top_row(screen: Str) -> Text { screen.lines()[1].trim() }
+import ./rows { above_key_line, below_countdown, below_top_row, key_line, top_row }
 
 test "r switches the rules between the two games, and only there" {
   var play = Play.new(42)
@@ -146,10 +144,10 @@ test "the clock stops while the window is too small" {
 test "the longest shelves and receipt keep all their rows in rush hour" {
   var ordinary = Play.new(42), rushed = Play.new(42)
   _ = rushed.press("r")
-  expect rushed.go_to_list(3).lines()[3..] == ordinary.go_to_list(3).lines()[3..]
+  expect below_countdown(rushed.go_to_list(3)) == below_countdown(ordinary.go_to_list(3))
   largest = "99a99b99c99d99e99f99g99h99i99j\r"
   receipt = rushed.press(largest)
-  expect receipt.lines()[2..] == ordinary.press(largest).lines()[2..]
+  expect below_top_row(receipt) == below_top_row(ordinary.press(largest))
   expect top_row(receipt) == "Target 76 points   Lost 30s   Clock 258s → 228s"
 }
 
@@ -160,8 +158,8 @@ test "the longest receipt keeps all its rows when it says that the run wasn't sa
   play.state.pass_time(250s)
   receipt = play.press("99a99b99c99d99e99f99g99h99i99j\r")
   play.state.set_standings(Standings { failure: "the disk is full" })
-  expect play.screen().lines()[..21] == receipt.lines()[..21]
-  expect play.screen().lines()[21].trim()
+  expect above_key_line(play.screen()) == above_key_line(receipt)
+  expect key_line(play.screen())
     == "Enter go on   ? rules   q quit   This run wasn't saved. The results say why."
 }
 
@@ -170,7 +168,7 @@ test "a long path in the warning is cut short, and the rules stay whole" {
   usual = play.press("r")
   play.state.set_outlook(Outlook { warning: "access is denied ({"folder/".repeat(600)}x)" })
   expect top_row(play.screen()).starts_with("Runs won't be saved: access is denied (folder/")
-  expect play.screen().lines()[2..] == usual.lines()[2..]
+  expect below_top_row(play.screen()) == below_top_row(usual)
 }
 
 test "every screen of a very long run fits" {

@@ -6,6 +6,7 @@ import extra/tui
 import server/scenarios { HostProcess, becomes_true, main_host, read_file, start_command, wait }
 import ./main as program
 import ./player { Play, best_text, current_round }
+import ./rows { below_top_row, top_row }
 
 const home = "HOME=/home/ada"
 const home_file = "/home/ada/.beat-the-prices-scores"
@@ -309,15 +310,13 @@ test "a run that the clock cut off sets the score to beat, for its own pace" wit
   })
 }
 
-fn top_row(screen: Str) -> Text { screen.lines()[1].trim() }
-
 test "with no folder, the opening rules warn, and only the last receipt says it wasn't saved"
     with scenarios {
   scenarios.run(program.main, autostart: false, () => {
     usual = screen(open("--rush --scores best"))
     game = open("--rush --scores no/x")
     expect top_row(screen(game)) == "Runs won't be saved: the file has no folder to go in (no/x)"
-    expect screen(game).lines()[2..] == usual.lines()[2..]
+    expect below_top_row(screen(game)) == below_top_row(usual)
 
     play_run(game, "c f")
     expect screen(game).contains("This run wasn't saved.")

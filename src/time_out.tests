@@ -2,6 +2,7 @@
 import ./basket { Count }
 import ./player { Play }
 import ./reader
+import ./rows { reason_row, verdict_row }
 
 const left_out = "Time ran out, so the number at the end was left out."
 const no_basket = "There was no basket that filled the list."
@@ -13,8 +14,7 @@ fn cut_off(keys: Str) -> Text {
   play.wait(600ms)
 }
 
-// Returns the line with the points, and the one under it.
-fn verdict_on(screen: Str) -> (Text, Text) { (screen.lines()[2].trim(), screen.lines()[3].trim()) }
+fn verdict_on(screen: Str) -> (Text, Text) { (verdict_row(screen), reason_row(screen)) }
 
 test "a number at the end is left out, even after Enter has refused it" {
   screen = cut_off(each("c f 2", "c f 12", "c f 2\r"))
@@ -68,7 +68,7 @@ test "wherever a basket is cut off, it's worth what Enter gives for it up to its
   if entered.contains("You still need") {
     expect points == "Time's up! 0 points" and reason == no_basket
   } else {
-    expect reader.receipts(screen) == reader.receipts(entered) and points == verdict_on(entered).0
+    expect reader.receipts(screen) == reader.receipts(entered) and points == verdict_row(entered)
     expect (reason == left_out) == (number is not none)
   }
 }

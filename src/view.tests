@@ -1,10 +1,9 @@
 import ./player { Play, backspace, best_text, current_round, escape }
 import ./reader
+import ./rows { notice_row, reason_row, shelf_rows, typed_row }
 import ./shop
 
 const interval = 8s
-
-fn shelves_on(screen: Str) -> Text { screen.lines()[4..13].join("\n") }
 
 test "the shelves show the list, the labels and the coupon" {
   var play = Play.new(1)
@@ -25,27 +24,27 @@ test "the shelves show the list, the labels and the coupon" {
 
 test "the labels change every eight seconds, and the changes are pointed out" {
   var play = Play.new(1)
-  first = shelves_on(play.press("\r"))
-  expect shelves_on(play.wait(interval - beat)) == first
+  first = shelf_rows(play.press("\r"))
+  expect shelf_rows(play.wait(interval - beat)) == first
   changed = play.wait(beat)
   expect changed.contains("new size") and (changed.contains("▲") or changed.contains("▼"))
 }
 
 test "the first character holds the shelves, until the basket is emptied" {
   var play = Play.new(1)
-  held = shelves_on(play.press("\r2"))
+  held = shelf_rows(play.press("\r2"))
   late = play.wait(interval)
-  expect shelves_on(late) == held and late.contains("you still pay the prices above")
-  expect shelves_on(play.press(each(backspace, escape, "\x15"))) != held
+  expect shelf_rows(late) == held and late.contains("you still pay the prices above")
+  expect shelf_rows(play.press(each(backspace, escape, "\x15"))) != held
 }
 
 test "a character that's typed while the game is held up holds the shelves that were drawn" {
   var play = Play.new(1)
   _ = play.press("\r")
-  drawn = shelves_on(play.wait(interval - beat))
+  drawn = shelf_rows(play.wait(interval - beat))
   play.session.send_keys("2")
   play.session.advance(3 * beat)
-  expect shelves_on(play.screen()) == drawn
+  expect shelf_rows(play.screen()) == drawn
 }
 
 type Beats = Int where 0 <= it <= 2
@@ -137,26 +136,24 @@ test "the basket holds just what was typed, and the screen shows it" (keys: List
       else => typed.add(key.bytes())
     }
 
-    line = reader.columns(play.press(key.bytes()).lines()[15], 3, 77)
+    line = reader.columns(typed_row(play.press(key.bytes())), 3, 77)
     expect current_round(play.state).typed() == typed and not play.session.has_quit()
     expect line.trim_end() == typed.trim_end() or (typed == "" and line.contains("2a d means"))
   }
 }
 
-fn notice_on(screen: Str) -> Text { screen.lines()[17].trim() }
-
 // Returns what Enter would say is mistyped, after these further keys.
 fn mistake_at_enter(play: Play, keys: Str) -> Text? {
   var twin = copy play
   screen = twin.press("{keys}\r")
-  if twin.state.refusal is some(:mistyped(_)) { notice_on(screen) } else { none }
+  if twin.state.refusal is some(:mistyped(_)) { notice_row(screen) } else { none }
 }
 
 test "every mistake is named once no letter can mend it, and when time runs out" (keys: List<Key>) {
   var play = Play.new(1, beat)
   _ = play.press("\r")
   for key in keys.first_items(10) {
-    notice = notice_on(play.press(key.bytes()))
+    notice = notice_row(play.press(key.bytes()))
     if mistake_at_enter(play, "g") is none {
       expect notice.contains("Prices held") or notice.contains("holds the prices")
     } else {
@@ -166,7 +163,7 @@ test "every mistake is named once no letter can mend it, and when time runs out"
 
   // The receipt names just what was named while it was typed.
   mistake = if mistake_at_enter(play, "g") is none { none } else { mistake_at_enter(play, "") }
-  reason = play.wait(6 * beat).lines()[3]
+  reason = reason_row(play.wait(6 * beat))
   expect reason.contains("mistyped") == (mistake is not none)
   if mistake is some(message) { expect reason.ends_with(message) }
 }
@@ -186,16 +183,16 @@ test "q quits from the rules, a receipt and the results" {
 
 test "the clock doesn't catch up after the game is suspended" {
   var play = Play.new(1)
-  before = shelves_on(play.press("\r"))
+  before = shelf_rows(play.press("\r"))
   play.session.advance(10 * interval)
-  expect shelves_on(play.screen()) == before and current_round(play.state).elapsed == 0s
+  expect shelf_rows(play.screen()) == before and current_round(play.state).elapsed == 0s
 }
 
 test "a larger window shows the same shelves in its middle" {
   var play = Play.new(1)
-  before = shelves_on(play.press("\r"))
+  before = shelf_rows(play.press("\r"))
   play.session.resize((columns + 40, 60))
-  expect shelves_on(play.screen()) == before.lines().map(row => " ".repeat(20) + row).join("\n")
+  expect shelf_rows(play.screen()) == before.lines().map(row => " ".repeat(20) + row).join("\n")
 }
 
 test "the end of a long line stays in sight" {

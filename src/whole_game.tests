@@ -3,6 +3,7 @@ import ./basket { Item }
 import ./model
 import ./player { Play, escape }
 import ./reader { Shelves, Slip }
+import ./rows { headings_row, result_row, verdict_row }
 
 // The labels change at every beat, so that the tests have few screens to draw.
 const interval = 100ms
@@ -127,7 +128,7 @@ fn shop(edit play: Play, visit: Visit) -> Sale {
 }
 
 fn check_verdict(screen: Str, over: Int, points: Int, is_quick: Bool) {
-  verdict = screen.lines()[2].trim()
+  verdict = verdict_row(screen)
   if over == 0 {
     expect verdict == "Nothing is cheaper! 100 points"
   } else {
@@ -160,9 +161,8 @@ fn play_game(seed: u32, visits: [Visit]) {
   }
 
   results = play.go_on()
-  rows = results.lines()
-  expect reader.columns(rows[3], 40, 74) == "    You paid   Cheapest     Points"
-  for at, sale in sales { check_result_row(rows[4 + at], sale) }
+  expect reader.columns(headings_row(results), 40, 74) == "    You paid   Cheapest     Points"
+  for at, sale in sales { check_result_row(result_row(results, at), sale) }
   expect results.contains("  {score} of 500 points, and {stars} of 5 stars")
 }
 
