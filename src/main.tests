@@ -2,6 +2,7 @@
 import sockets { FakeSignals }
 import system { FakeEnv, FakeLog, FakeStdin, FakeStdout }
 import unix { FakeTerminal }
+import ./keys { ctrl_c }
 
 with Env = FakeEnv.new(),
   Log = FakeLog.new(),
@@ -20,7 +21,7 @@ test "q quits, and the terminal is put back" {
 
 test "Ctrl-C isn't a success" {
   run_as_written()
-  Stdin.after(1s, "\x03")
+  Stdin.after(1s, ctrl_c)
   expect main() == 130
 }
 
@@ -30,7 +31,7 @@ test "Ctrl-C quits at once, during the pause after a time-out or after it" {
   start = Clock.monotonic()
   pressed_at = 49s + each(1s, 2s)
   Stdin.after(1s, "\r")
-  Stdin.after(pressed_at, "\x03")
+  Stdin.after(pressed_at, ctrl_c)
   expect main() == 130 and Stdout.out.contains("Time's up!")
   expect Clock.monotonic() - start < pressed_at + 100ms
 }
@@ -61,7 +62,7 @@ test "--rush starts with rush hour chosen" {
   run_as_written()
   Env.arguments = ["--rush", "--seed", "42"]
   Stdin.after(1s, "\r")
-  Stdin.after(2s, "\x03")
+  Stdin.after(2s, ctrl_c)
   expect main() == 130 and Stdout.out.contains("90s on the clock")
 }
 

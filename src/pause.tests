@@ -1,6 +1,7 @@
 // Enter and q do nothing for a moment after a receipt or the results appear, and nor does the key
 // that has just brought back the shelves.
-import ./player { Play, backspace, best_text, current_round, escape }
+import ./keys { Key, WayBack, escape }
+import ./player { Play, best_text, current_round }
 import ./reader
 
 test "a doubled Enter and a stray q leave the receipt on the screen" {
@@ -141,7 +142,6 @@ test "holding down ? for three seconds doesn't stop a pause from running out" {
 }
 
 type Gap = Int where 0 <= it <= 120
-type WayBack = question_mark | esc | enter
 
 // The rules come up after `before` ms, and are put away after `reading` more.
 data Peek { before: Gap, reading: Gap, way_back: WayBack }
@@ -161,11 +161,7 @@ test "however the rules come and go, a pause ends on time, or half a second afte
     _ = play.wait(1ms * peek.reading)
     now += 1ms * (peek.before + peek.reading)
     if peek.way_back is :enter { end = max(end, now + 500ms) }
-    expect screen == play.press(match peek.way_back {
-      :question_mark => "?"
-      :esc => escape
-      :enter => "\r"
-    })
+    expect play.press(peek.way_back.bytes) == screen
   }
 
   _ = play.wait(end - now - 1ms)
@@ -239,19 +235,12 @@ test "typing after the rules lets the next Enter through at once" {
 }
 
 type Wait = Int where 0 <= it <= 300
-type Key = enter | esc | rules | mints | erase | ctrl_u
 
-table Key.bytes(self) -> Str {
-  :enter  => "\r"
-  :esc    => escape
-  :rules  => "?"
-  :mints  => "g"
-  :erase  => backspace
-  :ctrl_u => "\x15"
-}
+// Label g is the mints.
+type ShelfKey = Key where it is :enter | :escape | :question_mark | :g | :backspace | :ctrl_u
 
 // After `ms`, the player presses the key, and perhaps ? just before it.
-data Stroke { ms: Wait, reads: Bool, key: Key }
+data Stroke { ms: Wait, reads: Bool, key: ShelfKey }
 
 test "the key that brought back the shelves does nothing for half a second, or until an edit" (
   strokes: [Stroke; 8],
@@ -263,27 +252,28 @@ test "the key that brought back the shelves does nothing for half a second, or u
     now += 1ms * stroke.ms
     if stroke.reads and not is_reading { _ = play.press("?") }
     is_reading = is_reading or stroke.reads
-    screen = play.press(stroke.key.bytes())
+    screen = play.press(stroke.key.bytes)
     match stroke.key {
       :enter if is_reading => enter_works_at = now + 500ms
-      :esc if is_reading => esc_works_at = now + 500ms
+      :escape if is_reading => esc_works_at = now + 500ms
       :enter if now < enter_works_at => expect screen == before
-      :esc if now < esc_works_at => expect screen == before
+      :escape if now < esc_works_at => expect screen == before
       :enter if basket.starts_with("c f") => {
         expect screen.contains("Enter go on")
         return
       }
       :enter => expect screen.contains("You still need")
-      :rules => {}
-      :mints => basket.add("g")
-      :erase => _ = basket.pop()
-      :esc | :ctrl_u => basket.clear()
+      :question_mark => {}
+      :g => basket.add("g")
+      :backspace => _ = basket.pop()
+      :escape | :ctrl_u => basket.clear()
+      else => panic("{stroke.key} isn't in the mix")
     }
 
     is_edit =
-      stroke.key is :mints | :erase | :ctrl_u or (stroke.key is :esc and now >= esc_works_at)
+      stroke.key is :g | :backspace | :ctrl_u or (stroke.key is :escape and now >= esc_works_at)
     if is_edit { (enter_works_at, esc_works_at) = (now, now) }
-    is_reading = stroke.key is :rules and not is_reading
+    is_reading = stroke.key is :question_mark and not is_reading
     expect screen.contains("╭ Basket") == not is_reading
 
     // No key gains or loses any of the list's time.

@@ -7,9 +7,6 @@ import ./round { Round }
 import ./shorthand
 import ./view
 
-pub const backspace = "\x7f"
-pub const escape = "\x1b"
-
 pub fn current_round(playing: Game) -> Round {
   :shopping(current) = playing.phase else panic("no list is being shopped for")
   current

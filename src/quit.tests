@@ -1,5 +1,6 @@
 // q asks before it throws a run away.
-import ./player { Play, backspace, best_text, current_round, escape }
+import ./keys { Key, ctrl_u, pasted }
+import ./player { Play, best_text, current_round }
 import ./rows { above_key_line, key_line }
 
 const question = "Quit? This run won't be saved. Press y to quit, or any other key to stay."
@@ -31,25 +32,13 @@ test "in the ordinary game, q on the first receipt quits without asking" {
   expect play.session.has_quit()
 }
 
-type Key = q | y | capital_y | rules | enter | esc | erase | letter | tab | arrow | ctrl_u
-
-table Key.bytes(self) -> Str {
-  :q         => "q"
-  :y         => "y"
-  :capital_y => "Y"
-  :rules     => "?"
-  :enter     => "\r"
-  :esc       => escape
-  :erase     => backspace
-  :letter    => "a"
-  :tab       => "\t"
-  :arrow     => "\x1b[D"
-  :ctrl_u    => "\x15"
-}
+type RunKey = Key
+  where it is :q | :y | :capital_y | :question_mark | :enter | :escape | :backspace | :a | :tab
+    | :left_arrow | :ctrl_u
 
 // Any list that's open is rung up first, cheaply or dearly, and then the keys follow at once or
 // after a wait.
-data Turn { is_dear: Bool, waits: Bool, starts_with_q: Bool, keys: [Key; 2] }
+data Turn { is_dear: Bool, waits: Bool, starts_with_q: Bool, keys: [RunKey; 2] }
 
 test "a run under way ends only by y at the question, which changes nothing else" (
   seed: u32,
@@ -59,7 +48,7 @@ test "a run under way ends only by y at the question, which changes nothing else
   var play = Play.rush(seed), twin = Play.rush(seed), is_asked = false
   for turn in turns {
     if play.state.phase is :shopping(current) {
-      basket = "\x15{best_text(current)}{if turn.is_dear { " 99a" } else { "" }}\r"
+      basket = "{ctrl_u}{best_text(current)}{if turn.is_dear { " 99a" } else { "" }}\r"
       expect play.press(basket) == twin.press(basket)
     }
 
@@ -68,7 +57,7 @@ test "a run under way ends only by y at the question, which changes nothing else
       is_run_at_stake = twin.state.phase is :receipt(_) and not twin.state.is_over()
       is_q_heard =
         key is :q and twin.state.phase is not :shopping(_) and not twin.state.is_paused(:enter)
-      screen = play.press(key.bytes())
+      screen = play.press(key.bytes)
       expect play.session.has_quit()
         == ((is_asked and key is :y) or (is_q_heard and not is_run_at_stake))
       if play.session.has_quit() { return }
@@ -78,7 +67,7 @@ test "a run under way ends only by y at the question, which changes nothing else
         expect key_line(screen) == question
           and above_key_line(screen) == above_key_line(twin.screen())
       } else {
-        expect screen == twin.press(key.bytes())
+        expect screen == twin.press(key.bytes)
       }
     }
   }
@@ -89,7 +78,7 @@ test "a paste doesn't answer the question, and nor does a key in a window that's
   _ = play.press("c 2d e\r")
   _ = play.wait(1s)
   asking = play.press(each("q", "?q"))
-  expect key_line(asking) == question and play.press("\x1b[200~y\x1b[201~") == asking
+  expect key_line(asking) == question and play.press(pasted("y")) == asking
   play.session.resize((79, 22))
   _ = play.press("y")
   play.session.resize((80, 22))

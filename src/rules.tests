@@ -1,5 +1,6 @@
 // ? brings the rules back once a game has begun.
-import ./player { Play, backspace, best_text, current_round, escape, pass_pauses }
+import ./keys { Key, WayBack, backspace, ctrl_h, ctrl_u, escape }
+import ./player { Play, best_text, current_round, pass_pauses }
 import ./reader
 import ./rows { all_but_shelves, body, countdown_row, key_line, top_row }
 
@@ -24,7 +25,7 @@ test "reading over a receipt costs no time, and other keys do nothing" {
   expect body(rules) == opening_rules(is_rush: true) and not rules.contains("Earned")
   expect key_line(rules) == "?, Esc or Enter go back   q quit"
   expect play.wait(20s) == rules
-  for key in ["r", "a", backspace, "\x15"] { expect play.press(key) == rules }
+  for key in ["r", "a", backspace, ctrl_u] { expect play.press(key) == rules }
   expect play.press(each(escape, "?", "\r")) == receipt
   _ = play.wait(2s)
   second = play.press("\r")
@@ -72,7 +73,7 @@ test "typing puts the rules away, and loses no keystroke" {
 }
 
 test "deleting puts the rules away, and so does a q, which is typed" {
-  (key, typed) = each((backspace, "c 2d "), ("\x08", "c 2d "), ("\x15", ""), ("q", "c 2d eq"))
+  (key, typed) = each((backspace, "c 2d "), (ctrl_h, "c 2d "), (ctrl_u, ""), ("q", "c 2d eq"))
   var play = Play.new(42, 600s)
   _ = play.press("\rc 2d e?")
   expect play.press(key).contains("need 14 eggs") and play.typed() == typed
@@ -117,7 +118,7 @@ test "typing and deleting do nothing while the rules hide new labels" {
   expect key_line(play.wait(7900ms)).contains("carry on typing")
   rules = play.wait(100ms)
   expect key_line(rules) == "?, Esc or Enter go back   New labels: you must go back before you type"
-  for key in ["c", "2", " ", "q", backspace, "\x08", "\x15"] { expect play.press(key) == rules }
+  for key in ["c", "2", " ", "q", backspace, ctrl_h, ctrl_u] { expect play.press(key) == rules }
   expect play.press(each("?", escape, "\r")) == watching.wait(8s) and not play.session.has_quit()
   expect play.press("2c 2f\r") == watching.press("2c 2f\r")
 }
@@ -151,7 +152,6 @@ test "the rules fit over the shelves at the slowest pace" {
 
 type Lag = Int where 0 <= it <= 450
 type Action = nothing | mints | fill_list | erase | start_over | enter
-type WayBack = question_mark | esc | enter
 
 // One player reads for `ms` while another looks at the screen, and then both take the action.
 data Glance { ms: Lag, way_back: WayBack, action: Action }
@@ -186,11 +186,7 @@ test "a player who keeps reading has the same time, labels, basket and score as 
     }
 
     expect countdown_row(expected).ends_with(" {top_row(reading.screen())}")
-    shelves = reading.press(match glance.way_back {
-      :question_mark => "?"
-      :esc => escape
-      :enter => "\r"
-    })
+    shelves = reading.press(glance.way_back.bytes)
 
     // Only the notes may differ, since the reader saw fewer changes.
     expect reader.shelves(shelves).prices() == reader.shelves(expected).prices()
@@ -208,25 +204,17 @@ test "a player who keeps reading has the same time, labels, basket and score as 
   }
 }
 
-type Key = rules | letter | space | erase | esc | wait
-
-table Key.bytes(self) -> Str {
-  :rules  => "?"
-  :letter => "a"
-  :space  => " "
-  :erase  => backspace
-  :esc    => escape
-  :wait   => ""
-}
+// A player who presses nothing waits for the labels to change.
+type HoldKey = Key where it is :question_mark | :a | :space | :backspace | :escape | :nothing
 
 test "a first character holds the last labels on the screen, whenever the rules are read" (
   seed: u32,
-  keys: [Key; 30],
+  keys: [HoldKey; 30],
 ) {
   var play = Play.rush(seed, 100ms)
   var seen = reader.shelves(play.screen()).prices()
   for key in keys {
-    screen = if key is :wait { play.wait(100ms) } else { play.press(key.bytes()) }
+    screen = if key is :nothing { play.wait(100ms) } else { play.press(key.bytes) }
     current = current_round(play.state)
     expect not current.typed().contains("?")
     if current.draft is some(draft) { expect draft.board.prices == seen }

@@ -1,5 +1,6 @@
 // Plays rush hour with the keys, and reads its screens.
 import ./best_runs { Outlook, Run, Table }
+import ./keys { backspace }
 import ./player { Play, best_text, current_round, pass_pauses }
 import ./reader
 import ./rows { above_key_line, below_countdown, below_top_row, key_line, top_row }
@@ -12,7 +13,7 @@ test "r switches the rules between the two games, and only there" {
   expect rules.contains("You start with 90s") and rules.contains("every 8s")
   expect play.press("r") == ordinary and play.press("\r").contains("48s for this list")
   expect play.press("r").contains("There's no label \"r\".")
-  receipt = play.press("\x7fc f\r")
+  receipt = play.press("{backspace}c f\r")
   expect play.press("r") == receipt and not play.state.is_rush()
 }
 

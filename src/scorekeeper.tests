@@ -4,6 +4,7 @@ import io
 import system { FsError }
 import extra/tui
 import server/scenarios { HostProcess, becomes_true, main_host, read_file, start_command, wait }
+import ./keys { ctrl_c }
 import ./main as program
 import ./player { Play, best_text, current_round }
 import ./rows { below_top_row, top_row }
@@ -119,7 +120,7 @@ test "Ctrl-C quits from the rules, over the shelves or a receipt, and saves noth
   scenarios.run(program.main, autostart: false, () => {
     game = open("--rush --scores best")
     _ = press(game, each("\r?", "\rc f\r?"), "Esc or Enter go back")
-    game.type_text("\x03")
+    game.type_text(ctrl_c)
     expect game.wait_for_exit(1s) == 130 and read_file("best") is none
   })
 }
@@ -135,13 +136,13 @@ test "a run that scores 0 or is quit isn't saved" with scenarios {
       if each(true, false) { _ = go_on(game, "List 2") }
     }
 
-    game.type_text("\x03")
+    game.type_text(ctrl_c)
     expect game.wait_for_exit(1s) == 130 and read_file("best") is none
   })
 }
 
 test "y after q exits with 0, Ctrl-C after q doesn't ask, and neither saves" with scenarios {
-  (key, code) = each(("y", 0), ("\x03", 130))
+  (key, code) = each(("y", 0), (ctrl_c, 130))
   scenarios.run(program.main, autostart: false, () => {
     game = open("--rush --scores best")
     _ = press(game, "\rc 2d e\r", "Earned 60s")
@@ -161,7 +162,7 @@ test "q asks even in a run with no points, and a capital Y doesn't answer" with 
     _ = press(game, "q", "Quit?")
     expect not press(game, "Y", "Enter go on").contains("Quit?") and game.wait_for_exit(1s) is none
     _ = press(game, "q", "Quit?")
-    game.type_text("\x03")
+    game.type_text(ctrl_c)
     expect game.wait_for_exit(1s) == 130
   })
 }
@@ -204,7 +205,7 @@ test "Ctrl-C waits for a save that's under way" with scenarios {
     _ = press(game, "\rc f", "Prices held")
     expect main_host().edit_disk((edit disk) => disk.stall("best"))
     wait(91s)
-    game.type_text("\x03")
+    game.type_text(ctrl_c)
     expect game.wait_for_exit(1s) is none
     _ = main_host().edit_disk((edit disk) => disk.stall(none))
     expect game.wait_for_exit(1s) == 130 and (read_file("best") else "").contains(`"points":68`)

@@ -1,6 +1,7 @@
 // These tests read every letter, size, price and badge back from the screen.
 import ./basket { Count }
-import ./player { Play, backspace, current_round, escape }
+import ./keys { backspace, escape }
+import ./player { Play, current_round }
 import ./reader { Card, Shelves }
 
 type ListNumber = Int where 0 <= it <= 4

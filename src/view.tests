@@ -1,4 +1,5 @@
-import ./player { Play, backspace, best_text, current_round, escape }
+import ./keys { Key, backspace, ctrl_h, ctrl_u, escape }
+import ./player { Play, best_text, current_round }
 import ./reader
 import ./rows { notice_row, reason_row, shelf_rows, typed_row }
 import ./shop
@@ -35,7 +36,7 @@ test "the first character holds the shelves, until the basket is emptied" {
   held = shelf_rows(play.press("\r2"))
   late = play.wait(interval)
   expect shelf_rows(late) == held and late.contains("you still pay the prices above")
-  expect shelf_rows(play.press(each(backspace, escape, "\x15"))) != held
+  expect shelf_rows(play.press(each(backspace, escape, ctrl_u))) != held
 }
 
 test "a character that's typed while the game is held up holds the shelves that were drawn" {
@@ -91,7 +92,7 @@ test "a space after a number is pointed out at once, and again when time runs ou
 
 test "Backspace deletes on a terminal that sends it as Ctrl-H" {
   var play = Play.new(1)
-  _ = play.press("\r2cz\x08")
+  _ = play.press("\r2cz{ctrl_h}")
   expect current_round(play.state).typed() == "2c"
 }
 
@@ -108,35 +109,22 @@ test "every single byte that deletes in the library's own text input deletes fro
   expect (current_round(play.state).typed() == "2c") == (text == "2c")
 }
 
-type Key = a | capital_d | two | zero | space | accent | q | erase | esc | ctrl_u | paste | arrow
+type BasketKey = Key
+  where it is :a | :capital_d | :two | :zero | :space | :accent | :q | :backspace | :escape
+    | :ctrl_u | :paste | :left_arrow
 
-table Key.bytes(self) -> Str {
-  :a         => "a"
-  :capital_d => "D"
-  :two       => "2"
-  :zero      => "0"
-  :space     => " "
-  :accent    => "é"
-  :q         => "q"
-  :erase     => backspace
-  :esc       => escape
-  :ctrl_u    => "\x15"
-  :paste     => "\x1b[200~3b\r\x1b[201~"
-  :arrow     => "\x1b[D"
-}
-
-test "the basket holds just what was typed, and the screen shows it" (keys: List<Key>) {
+test "the basket holds just what was typed, and the screen shows it" (keys: [BasketKey; 30]) {
   var play = Play.new(1), typed = ""
   _ = play.press("\r")
-  for key in keys.first_items(30) {
+  for key in keys {
     match key {
-      :erase => _ = typed.pop()
-      :esc | :ctrl_u => typed.clear()
-      :paste | :arrow => {}
-      else => typed.add(key.bytes())
+      :backspace => _ = typed.pop()
+      :escape | :ctrl_u => typed.clear()
+      :paste | :left_arrow => {}
+      else => typed.add(key.bytes)
     }
 
-    line = reader.columns(typed_row(play.press(key.bytes())), 3, 77)
+    line = reader.columns(typed_row(play.press(key.bytes)), 3, 77)
     expect current_round(play.state).typed() == typed and not play.session.has_quit()
     expect line.trim_end() == typed.trim_end() or (typed == "" and line.contains("2a d means"))
   }
@@ -149,11 +137,16 @@ fn mistake_at_enter(play: Play, keys: Str) -> Text? {
   if twin.state.refusal is some(:mistyped(_)) { notice_row(screen) } else { none }
 }
 
-test "every mistake is named once no letter can mend it, and when time runs out" (keys: List<Key>) {
+type KeyCount = Int where 0 <= it <= 10
+
+test "every mistake is named once no letter can mend it, and when time runs out" (
+  keys: [BasketKey; 10],
+  count: KeyCount,
+) {
   var play = Play.new(1, beat)
   _ = play.press("\r")
-  for key in keys.first_items(10) {
-    notice = notice_row(play.press(key.bytes()))
+  for key in keys[..count] {
+    notice = notice_row(play.press(key.bytes))
     if mistake_at_enter(play, "g") is none {
       expect notice.contains("Prices held") or notice.contains("holds the prices")
     } else {

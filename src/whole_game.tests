@@ -1,7 +1,8 @@
 // Plays whole games with the keys, and judges them by the model from nothing but the screens.
 import ./basket { Item }
+import ./keys { escape }
 import ./model
-import ./player { Play, escape }
+import ./player { Play }
 import ./reader { Shelves, Slip }
 import ./rows { headings_row, result_row, verdict_row }
 
