@@ -2,61 +2,14 @@
 import file_details
 import io
 import system { FsError }
-import extra/tui
-import server/scenarios { HostProcess, becomes_true, main_host, read_file, start_command, wait }
+import server/scenarios { main_host, read_file, wait }
 import ./keys { ctrl_c }
+import ./machine {
+  disk_changes, go_on, home, home_file, open, play_run, press, results_of, screen, table_in,
+}
 import ./main as program
 import ./player { Play, best_text, current_round }
 import ./rows { below_top_row, top_row }
-
-const home = "HOME=/home/ada"
-const home_file = "/home/ada/.beat-the-prices-scores"
-
-fn screen(game: HostProcess) -> Text {
-  var pane = tui.Pane.new(80, 24, 0)
-  _ = pane.push(game.terminal_output().bytes)
-  pane.frame(0).text()
-}
-
-// Types the keys, and returns the screen once it shows the text.
-fn press(game: HostProcess, keys: Str, text: Str) -> Text {
-  game.type_text(keys)
-  expect becomes_true(10s, () => screen(game).contains(text))
-  screen(game)
-}
-
-fn open(arguments: Str) -> HostProcess {
-  game = start_command("--seed 42 {arguments}", has_terminal: true)
-  _ = press(game, "", "Enter start")
-  game
-}
-
-fn go_on(game: HostProcess, text: Str) -> Text {
-  wait(1s)
-  press(game, "\r", text)
-}
-
-// Rings up this basket on the first list, and then wasteful ones until the last receipt.
-fn play_run(game: HostProcess, basket: Str) {
-  _ = go_on(game, "on the clock")
-  var receipt = press(game, "{basket}\r", "Enter go on")
-  while not receipt.contains("The run is over.") {
-    expect not receipt.contains("saved")
-    has_three = go_on(game, "on the clock").count("need ") == 3
-    receipt = press(game, if has_three { "9c 9f 9i\r" } else { "9c 9f\r" }, "Enter go on")
-  }
-}
-
-// Returns the table's rows with single spaces.
-fn table_in(results: Str) -> List<Text> {
-  rows = results.lines().map(line => line.replace("│", "").words().list().join(" "))
-  rows.filter(row => row.get(1) == '.')
-}
-
-fn results_of(game: HostProcess, basket: Str) -> Text {
-  play_run(game, basket)
-  go_on(game, "Rush hour is over")
-}
 
 test "two games on one file keep each other's runs, and each marks its own" with scenarios {
   scenarios.run(program.main, autostart: false, () => {
@@ -174,8 +127,7 @@ test "the shop after the last is shop 0, and runs of 0 make no file" with scenar
     settings: [home],
     files: [("/home/ada/x", "")],
     () => {
-      game = start_command("--rush --seed 4294967295", has_terminal: true)
-      _ = press(game, "", "Enter start")
+      game = open("--rush", seed: 4294967295)
       game.resize(80, 22)
       for shop in ["4294967295", "0"] {
         expect results_of(game, "9c 9f").contains("0 points, 3 baskets and 0 stars in shop {shop} ")
@@ -276,14 +228,14 @@ test "an ordinary game makes no file and changes none" with scenarios {
     files: [("best", "hello")],
     () => {
       game = open(each("", "--scores best", "--scores new"))
-      changes = main_host().edit_disk((edit disk) => disk.changes_tried)
+      changes = disk_changes()
       for basket in ["c 2d e", "b c d 4e", "4a 2f", "7a 4d f 7g", "3b d 3e 6g h"] {
         _ = go_on(game, "for this list")
         _ = press(game, "{basket}\r", "Enter go on")
       }
 
       expect go_on(game, "The shop has closed").contains("500 of 500 points")
-      expect main_host().edit_disk((edit disk) => disk.changes_tried) == changes
+      expect disk_changes() == changes
       expect read_file("best") == "hello"
         and read_file("new") is none
         and read_file(home_file) is none
@@ -341,12 +293,12 @@ test "only rush hour's opening rules warn of a file that holds something else" w
 
 test "an empty or missing file gets no warning, and looking changes nothing" with scenarios {
   scenarios.run(program.main, autostart: false, files: [("scores/empty", "")], () => {
-    changes = main_host().edit_disk((edit disk) => disk.changes_tried)
+    changes = disk_changes()
     game = open("--rush --scores {each("scores/empty", "scores/new", "new")}")
     expect top_row(screen(game)) == ""
     game.type_text("q")
     expect game.wait_for_exit(1s) == 0
-    expect main_host().edit_disk((edit disk) => disk.changes_tried) == changes
+    expect disk_changes() == changes
     expect read_file("scores/new") is none and read_file("new") is none
   })
 }
@@ -422,10 +374,10 @@ test "wherever q would quit, the screen says if the run isn't on the disk, and t
       if place is :full_disk { disk.free_bytes = 0 }
     })
 
-    changes = main_host().edit_disk((edit disk) => disk.changes_tried)
+    changes = disk_changes()
     game = open("--rush --scores {place.path}")
     warning = top_row(screen(game))
-    expect main_host().edit_disk((edit disk) => disk.changes_tried) == changes
+    expect disk_changes() == changes
     if place is :spoiled_later { scenarios.write_file(place.path, "hello") }
 
     if each(true, false) {
