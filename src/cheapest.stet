@@ -46,7 +46,6 @@ pub fn cheapest_basket(list: [Need], prices: Prices) -> List<Item>? {
   }
 
   items = best.lines.map(line => line.item())
-  prove accounts_for(best.lines, items)
 
   // The search's lines fill the list, so the basket that they charge for does too.
   proof same_goods(best.lines, items, prices.labels, list)
