@@ -37,7 +37,7 @@ These are the ones that neither SPEC.md nor README.md gives.
 ### The rules screen, pauses and time
 - The rules that ? brings back leave out the score to beat, and the warning that runs won't be saved. Once the ordinary game's first list is over, they say that the eggs and rice are list 1, and not that I need them. Over a receipt or the results, only ?, Esc, Enter, q and Ctrl-C do anything.
 - A pause drops just its own keys, and the opening rules and a new list have none. On the shelves, Enter and Esc each have their own, and an Esc that empties the basket counts as deleting. A pause runs on behind the rules, where it stops q but not ?, Esc or Enter. An Enter that puts the rules away leaves at least half a second of pause, and so does an Esc that brings back the shelves. Any other Esc adds none.
-- Time is counted in beats of a tenth of a second, so the time that's taken for a list can be off by up to one beat. The clock also stops while a busy machine holds the game up, and whatever stops the clock stops a pause too. In a window that's too small, no key but Ctrl-C does anything in the game, even q.
+- Time is counted in beats of a tenth of a second, so the time that's taken for a list can be off by up to one beat. The clock also stops while a busy machine holds the game up. A pause stops then too, and while the game is suspended or its window is too small. In a window that's too small, no key but Ctrl-C does anything in the game, even q.
 
 ### Rush hour
 - A receipt gives its whole loss, even if the clock had less than that left.
